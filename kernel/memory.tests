@@ -1,0 +1,76 @@
+test "numbers are little-endian, and may cross from one page to the next" {
+  var memory = Memory.new(2 * page_size)
+  address = page_size - each(0..10)
+  memory.store_int(address, -2)
+  expect memory.load_bytes(address - 1, 10) == [0, 254, 255, 255, 255, 255, 255, 255, 255, 0]
+  expect memory.load_int(address) == -2
+  memory.store_float(address, 1.5)
+  expect memory.load_float(address) == 1.5
+}
+
+test "an access that is partly outside the memory is refused whole" {
+  var memory = Memory.new(10)
+  address = each(-1, 3, 10, Int.max_value(), Int.min_value())
+  expect memory.store_int(address, -1) fails BadAddress { address, size: 8 }
+  expect memory.load_float(address) fails BadAddress { address, size: 8 }
+  expect memory.store_bytes(9, [1, 1]) fails BadAddress { address: 9, size: 2 }
+  expect memory.load_byte(10) fails BadAddress { address: 10, size: 1 }
+  expect memory.load_bytes(0, 10) == [0; 10]
+}
+
+test "an empty memory allows only an empty access" {
+  var memory = Memory.new(0)
+  expect memory.load_bytes(0, 0).is_empty()
+  expect memory.store_byte(0, 1) fails BadAddress { .. }
+}
+
+test "pages all over a terabyte are kept apart, in a memory and its snapshot" {
+  var memory = Memory.new(1 << 40)
+  addresses =
+    List.filled_by(28, bit => page_size << bit) + List.filled_by(200, n => n * page_size + 8)
+  for address in addresses { memory.store_int(address, address) }
+  snapshot = memory.snapshot()
+  for address in addresses { memory.store_int(address, -memory.load_int(address)) }
+  later = memory.snapshot()
+  expect addresses.all(address => snapshot.load_int(address) == address)
+  expect addresses.all(address => later.load_int(address) == -address)
+  expect later.load_byte((1 << 40) - 1) == 0
+}
+
+const model_size = 3 * page_size + 5
+
+// An address close to where two pages meet.
+data Spot { page: Int where 1 <= it <= 3, offset: Int where -9 <= it <= 4 }
+
+fn Spot.address(self) -> Int { @page * page_size + @offset }
+
+type Count = Int where 0 <= it <= 5000
+type Step = fill(Spot, u8, Count) | byte(Spot, u8) | snapshot | switch(u8)
+
+test "snapshots behave like whole copies of a list of bytes" (steps: List<Step>) {
+  var memories: List<Memory> = [Memory.new(model_size)]
+  var models: List<List<u8>> = [List.filled(model_size, 0)], current = 0
+  for step in steps {
+    match step {
+      :fill(spot, first, count) => {
+        address = spot.address()
+        bytes = List.filled_by(min(count, model_size - address), i => u8.wrap(first + i))
+        memories[current].store_bytes(address, bytes)
+        models[current][address..address + bytes.size].copy_from(bytes)
+      }
+      :byte(spot, value) => {
+        expect memories[current].load_byte(spot.address()) == models[current][spot.address()]
+        memories[current].store_byte(spot.address(), value)
+        models[current][spot.address()] = value
+      }
+      :snapshot => {
+        snapshot = memories[current].snapshot()
+        memories.push(snapshot)
+        models.push(models[current])
+      }
+      :switch(pick) => current = pick % models.size
+    }
+  }
+
+  expect memories.map(memory => memory.load_bytes(0, model_size)) == models
+}
