@@ -9,6 +9,13 @@ const word_size = 8
 // A page's bytes are in `private` if it's there, and otherwise in `shared`.
 pub type Memory { pub readonly size: Size, shared: PageTable, private: PrivatePages }
 
+// Two memories are equal if their bytes are, however they came to hold them.
+pub Memory is Equal {
+  fn equals(self, other: Memory) -> Bool {
+    @size == other.size and @agrees_with(other) and other.agrees_with(self)
+  }
+}
+
 // Some of the `size` bytes that start at `address` are outside the memory. None was read or
 // written.
 pub data BadAddress { address: Int, size: Size }
@@ -77,6 +84,11 @@ pub fn Memory.store_bytes(edit self, address: Int, bytes: [u8]) fails BadAddress
     @page_to_write(at / page_size)[offset..offset + part.size].copy_from(part)
     done += part.size
   }
+}
+
+// Whether `other` has the same bytes in each page that this memory has written.
+fn Memory.agrees_with(self, other: Memory) -> Bool {
+  (@shared.numbers() + @private.numbers()).all(number => @page(number) == other.page(number))
 }
 
 inline fn Memory.load_word(self, address: Int) -> u64 fails BadAddress {

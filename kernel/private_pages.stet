@@ -31,6 +31,10 @@ internal inline fn PrivatePages.get(self, number: Size) -> edit Page? {
   page.value
 }
 
+internal fn PrivatePages.numbers(self) -> List<Size> {
+  @slots.filter_map(slot => if slot.page is none { none } else { slot.number })
+}
+
 internal fn PrivatePages.add(edit self, number: Size, take page: Box<Page>) {
   require @get(number) is none
 
