@@ -7,7 +7,11 @@ import ./private_pages { PrivatePages }
 const word_size = 8
 
 // A page's bytes are in `private` if it's there, and otherwise in `shared`.
-pub type Memory { pub readonly size: Size, shared: PageTable, private: PrivatePages }
+pub type Memory {
+  pub readonly size: Size,
+  internal readonly shared: PageTable,
+  private: PrivatePages,
+}
 
 // Two memories are equal if their bytes are, however they came to hold them.
 pub Memory is Equal {
@@ -84,6 +88,18 @@ pub fn Memory.store_bytes(edit self, address: Int, bytes: [u8]) fails BadAddress
     @page_to_write(at / page_size)[offset..offset + part.size].copy_from(part)
     done += part.size
   }
+}
+
+// Removes the writes made since the last snapshot, so that the kernel can look them over before it
+// puts them back as shared pages.
+internal fn Memory.take_private_pages(edit self) -> List<(Size, Frozen<Page>)> {
+  @private.freeze_all()
+}
+
+internal fn Memory.put_shared_page(edit self, number: Size, take page: Frozen<Page>) {
+  require @private.get(number) is none
+
+  @shared.put(number, page)
 }
 
 // Whether `other` has the same bytes in each page that this memory has written.

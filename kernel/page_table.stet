@@ -22,6 +22,8 @@ inline fn PageTable.find(self, number: Size) -> read Frozen<Page>? {
   try leaf[number % fanout]
 }
 
+internal fn PageTable.get(self, number: Size) -> SharedPage { @find(number) }
+
 internal inline fn PageTable.bytes(self, number: Size) -> read Page {
   if @find(number) is some(written) { written.value } else { zeros }
 }
