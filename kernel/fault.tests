@@ -1,0 +1,17 @@
+fn message(problem: Problem) -> Text { "{Fault { process: Pid.first().child(2), problem }}" }
+
+test "a conflict's message names the child and each rival" {
+  sibling = Clash { rival: Pid.first().child(1), address: 8, value: 5, rival_value: 4 }
+  parent = Clash { rival: Pid.first(), address: 9, value: 6, rival_value: 7 }
+  expect message(:conflict([parent, sibling])).split_text("; ") == [
+    "conflict at byte 9: process 1 wrote 7 and process 1.2 wrote 6",
+    "conflict at byte 8: process 1.1 wrote 4 and process 1.2 wrote 5",
+  ]
+}
+
+test message {
+  :bad_address(BadAddress { address: -1, size: 8 }) => "in process 1.2, an access of 8 bytes at -1 is outside the memory"
+  :gave_up("no data")                               => "process 1.2 gave up: no data"
+  :no_such_child(3)                                 => "process 1.2 has no child 3 to collect"
+  :uncollected_child(1)                             => "process 1.2 returned without collecting its child 1"
+}
