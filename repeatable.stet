@@ -1,9 +1,40 @@
 // A kernel whose processes work on private snapshots and merge changes only at declared meetings,
 // so preemption and core count can't change their answers.
+//
+// Give your own type a `step` function by making it a Program, put the inputs in a Memory, and call
+// `run`. README.md has an example.
 
 pub module
 
+import ./kernel/fault
 import ./kernel/memory
+import ./kernel/pid
+import ./kernel/program
+import ./kernel/schedule
+import ./kernel/scheduler
 
+pub type Positive = schedule.Positive
+
+pub trait Program = program.Program
+pub type Call<P: Owned> = program.Call<P>
+pub type Process = program.Process
+pub type Pid = pid.Pid
 pub type Memory = memory.Memory
+
+pub type Schedule = schedule.Schedule
+pub type Order = schedule.Order
+pub type Outcome = scheduler.Outcome
+
+pub type Stopped = scheduler.Stopped
+pub type Fault = fault.Fault
+pub type Problem = fault.Problem
+pub type Clash = fault.Clash
 pub type BadAddress = memory.BadAddress
+pub type GaveUp = fault.GaveUp
+
+// Runs `first` as process 1, on this memory, until it and all its descendants have ended. The final
+// memory and output, and the fault if there is one, are the same under every schedule.
+pub fn run<P: Program>(take first: P, take inputs: Memory, under: Schedule = Schedule {}) -> Outcome
+    fails Stopped {
+  scheduler.run(first, inputs, under)
+}

@@ -1,0 +1,110 @@
+// Runs a family of processes in rounds. Steps, comparisons and merges all happen on the cores, and
+// between rounds the scheduler only passes on new children and the reports of those that ended.
+import ./address_space { AddressSpace }
+import ./fault { Fault }
+import ./memory { Memory }
+import ./pid { Pid }
+import ./program { Process, Program }
+import ./schedule { ReadyQueue, Schedule, Turn }
+import ./task { Report, Task }
+
+// The first process's memory and output when it returned. `turns` counts the times that any process
+// was given a core, and is the one thing here that depends on the schedule.
+pub data Outcome { memory: Memory, output: Text, turns: Size }
+
+// The first process ended with a fault, its own or a descendant's, and had this memory and output.
+pub data Stopped { fault: Fault, memory: Memory, output: Text }
+
+pub Stopped is Shown {
+  fn text(self) -> Text { "{@fault}" }
+}
+
+// Keys are handed out as processes start, so they depend on the schedule, and no program sees one.
+const first_key = 0
+
+type Entry<P: Program> { parent_key: Int?, task: Box<Task<P>> }
+
+// `entries` has each process that hasn't ended, except while it's on a core. The first process
+// stays there after it ends.
+type Scheduler<P: Program> { entries: Map<Int, Entry<P>>, ready: ReadyQueue, next_key: Int }
+
+// One process's turn. If a child ends, its entry gives way to a report and its parent's key.
+type Core<P: Program> {
+  turn: Turn,
+  entry: Entry<P>?,
+  started: List<Task<P>> = [],
+  report: (Int, Report)? = none,
+}
+
+pub fn run<P: Program>(take program: P, take memory: Memory, schedule: Schedule) -> Outcome
+    fails Stopped {
+  var scheduler = Scheduler<P> {
+    entries: Map(),
+    ready: ReadyQueue.new(schedule),
+    next_key: first_key,
+  }
+
+  scheduler.admit(none, Task.new(program, Process.new(Pid.first(), AddressSpace.new(memory))))
+
+  // A process whose parent has failed still runs to its end. If it were killed, the schedule would
+  // decide whether it got as far as a panic.
+  var turns: Size = 0
+  while not scheduler.ready.is_empty() { turns += scheduler.run_round() }
+
+  first = scheduler.entries.swap_remove(first_key) else panic("the first process is never removed")
+  :ended(ending) = first.task.state else panic("a process waits only for a child that can go on")
+  process = first.task.process
+  if ending is some(fault) {
+    fail Stopped { fault, memory: process.space.memory, output: process.output }
+  }
+
+  Outcome { memory: process.space.memory, output: process.output, turns }
+}
+
+fn Scheduler.admit(edit self, parent_key: Int?, take task: Task<P>) {
+  @entries[@next_key] = Entry { parent_key, task: Box.of(task) }
+  @ready.add(@next_key)
+  @next_key += 1
+}
+
+// Returns the number of processes that ran.
+fn Scheduler.run_round(edit self) -> Size {
+  var cores = List<Core<P>>()
+  for turn in @ready.next_round() {
+    cores.push(Core { turn, entry: @entries.swap_remove(turn.key) })
+  }
+
+  cores.parallel_each((_, edit core) => core.run())
+
+  // A parent may have run in the same round as its child, so all go back before any report is sent.
+  for edit core in cores {
+    entry = core.entry.take() else continue
+    if entry.task.can_run() { @ready.add(core.turn.key) }
+    @entries[core.turn.key] = entry
+  }
+
+  for edit core in cores {
+    for child in take replace(edit core.started, []) { @admit(core.turn.key, child) }
+    if core.report.take() is some((parent_key, report)) { @deliver(parent_key, report) }
+  }
+
+  cores.size
+}
+
+fn Core.run(edit self) {
+  var entry = @entry.take() else panic("a process that's ready has an entry")
+  entry.task.run(@turn.steps, edit @started)
+  if entry.task.state is :ended(_) and entry.parent_key is some(parent_key) {
+    @report = (parent_key, (take entry.task.value).into_report())
+  } else {
+    @entry = entry
+  }
+}
+
+fn Scheduler.deliver(edit self, parent_key: Int, take report: Report) {
+  // A parent that's gone has failed, and will collect nobody.
+  edit parent = @entries.get(parent_key) else return
+  could_run = parent.task.can_run()
+  parent.task.receive(report)
+  if parent.task.can_run() and not could_run { @ready.add(parent_key) }
+}

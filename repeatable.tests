@@ -1,0 +1,97 @@
+import ./kernel/script { Op, Script }
+
+fn each_schedule() -> Schedule {
+  Schedule {
+    cores: each(1, 3),
+    quantum: each(1, 100),
+    order: each(:newest_first, :oldest_first, :shuffled(7)),
+  }
+}
+
+fn run_ops(ops: [Op]) -> Outcome { run(Script.new(ops), Memory.new(4), each_schedule()) }
+
+fn stop_of(ops: [Op]) -> Stopped {
+  _ = run_ops(ops) catch stopped { return stopped }
+  panic("the run should have failed")
+}
+
+test "a child sees its snapshot, and the parent sees the child's work only by collecting it" {
+  outcome = run_ops([
+    :store(0, 1),
+    :start([:print(0), :store(1, 5)]),
+    :store(0, 2),
+    :print(1),
+    :collect(1),
+    :print(1),
+  ])
+  expect outcome.output == "1 sees 0\n1.1 sees 1\n1 sees 5\n"
+  expect outcome.memory.load_bytes(0, 4) == [2, 5, 0, 0]
+}
+
+test "numbers follow the order of starting, and output the order of collecting" {
+  outcome = run_ops([
+    :start([:start([:print(0)]), :start([:print(0)]), :collect(1), :print(0), :collect(2)]),
+    :start([:start([:print(0)]), :collect(1)]),
+    :collect(2),
+    :collect(1),
+  ])
+
+  expect outcome.output == "1.2.1 sees 0\n1.1.1 sees 0\n1.1 sees 0\n1.1.2 sees 0\n"
+}
+
+test "a conflict stops the run, names both children and leaves the memory as it was" {
+  stopped = stop_of([
+    :start([:store(2, 1)]),
+    :start([:store(0, 9), :store(2, 2), :print(2)]),
+    :collect(1),
+    :collect(2),
+  ])
+  expect "{stopped}" == "conflict at byte 2: process 1.1 wrote 1 and process 1.2 wrote 2"
+  expect stopped.memory.load_bytes(0, 4) == [0, 0, 1, 0]
+  expect stopped.output == "1.2 sees 2\n"
+}
+
+test "cousins conflict through the children that collected them" {
+  stopped = stop_of([
+    :start([:start([:store(0, 1)]), :collect(1)]),
+    :start([:start([:store(0, 2)]), :collect(1)]),
+    :collect(2),
+    :collect(1),
+  ])
+
+  expect "{stopped}" == "conflict at byte 0: process 1.2 wrote 2 and process 1.1 wrote 1"
+}
+
+test "a parent can recover from a conflict, and run the child again" {
+  outcome = run_ops([
+    :survive,
+    :start([:store(0, 1)]),
+    :start([:store(0, 2)]),
+    :collect(1),
+    :collect(2),
+    :start([:store(0, 2)]),
+    :collect(3),
+  ])
+
+  expect outcome.output == "conflict at byte 0: process 1.1 wrote 1 and process 1.2 wrote 2\n"
+  expect outcome.memory.load_byte(0) == 2
+}
+
+test "a grandchild's fault reaches the caller, and none of its branch's writes do" {
+  stopped = stop_of([
+    :start([:store(0, 1), :start([:store(1, 1), :store(4, 1)]), :start([]), :collect(1)]),
+    :collect(1),
+  ])
+  expect "{stopped}" == "in process 1.1.1, an access of 1 byte at 4 is outside the memory"
+  expect stopped.memory == Memory.new(4)
+}
+
+test "a child can be collected only once" {
+  expect stop_of([:start([]), :collect(1), :collect(1)]).fault.problem == :no_such_child(1)
+}
+
+test "a smaller quantum preempts more often" {
+  script = Script.new([:print(0), :print(0), :print(0), :print(0), :print(0)])
+  expect run(script, Memory.new(1), Schedule { quantum: 2 }).turns == 3
+  expect run(script, Memory.new(1)).turns == 1
+}
