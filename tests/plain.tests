@@ -1,0 +1,105 @@
+// The kernel at its plainest, written from the spec's words. It has no pages and no scheduler: a
+// child gets a whole copy of its parent's bytes, and runs to its end as soon as it's started.
+import /kernel/script { Op }
+
+// The bytes that aren't here are 0.
+pub type Cells = Map<Int, u8>
+
+pub data Ending { cells: Cells, output: Text, fault: Text? }
+
+// `rivals` has what others changed while this child was uncollected, by their numbers. The parent's
+// is 0.
+data Child { changed: Cells, ending: Ending, rivals: List<(Int, Cells)> = [] }
+
+type Plain {
+  id: Text,
+  cells: Cells,
+  at_last_meeting: Cells,
+  output: Text = "",
+  children: List<Child?> = [],
+  survives: Bool = false,
+}
+
+pub fn run(id: Str, ops: [Op], cells: Cells) -> Ending {
+  var process = Plain { id, cells, at_last_meeting: cells }
+  fault = process.run(ops)
+  Ending { cells: process.cells, output: process.output, fault }
+}
+
+fn Plain.run(edit self, ops: [Op]) -> Text? {
+  for op in ops {
+    match op {
+      :store(address, value) => @cells[address] = value
+      :add(to, from) => @cells[to] = byte(@cells, to) +% byte(@cells, from)
+      :print(address) => @output.add("{@id} sees {byte(@cells, address)}\n")
+      :survive => @survives = true
+      :give_up => return "process {@id} gave up: as scripted"
+      :start(program) => {
+        @meet()
+        ending = run("{@id}.{@children.size + 1}", program, @cells)
+        @children.push(Child { changed: changes(@cells, ending.cells), ending })
+      }
+      :collect(number) => {
+        if not (1 <= number <= @children.size) or @children[number - 1] is none {
+          return "process {@id} has no child {number} to collect"
+        }
+
+        fault = @collect(number) else continue
+        if not @survives { return fault }
+        @output.add("{fault}\n")
+      }
+    }
+  }
+
+  left = try @children.find_where(child => child is not none)
+  "process {@id} returned without collecting its child {left + 1}"
+}
+
+fn Plain.collect(edit self, number: Int) -> Text? {
+  @meet()
+  child = @children[number - 1].take() else panic("the caller checked")
+  @output.add(child.ending.output)
+  if child.ending.fault is some(fault) { return fault }
+  @tell_children(number, child.changed)
+
+  var clashes = List<Text>()
+  for rival in 0..=@children.size {
+    if @clash(number, child, rival) is some(clash) { clashes.push(clash) }
+  }
+
+  if not clashes.is_empty() { return clashes.join("; ") }
+  for address, value in child.changed { @cells[address] = value }
+  @at_last_meeting = @cells
+  none
+}
+
+fn Plain.clash(self, number: Int, child: Child, rival: Int) -> Text? {
+  name = if rival == 0 { "{@id}" } else { "{@id}.{rival}" }
+  for address in child.changed.keys().sorted() {
+    value = byte(child.changed, address)
+    for (author, changed) in reverse child.rivals {
+      if author == rival and changed.get(address) is some(theirs) and theirs != value {
+        return "conflict at byte {address}: process {name} wrote {theirs} and process {@id}.{number} wrote {value}"
+      }
+    }
+  }
+
+  none
+}
+
+fn Plain.meet(edit self) {
+  @tell_children(0, changes(@at_last_meeting, @cells))
+  @at_last_meeting = @cells
+}
+
+fn Plain.tell_children(edit self, author: Int, changed: Cells) {
+  for edit slot in @children {
+    if edit slot is some(child) { child.rivals.push((author, changed)) }
+  }
+}
+
+fn byte(cells: Cells, address: Int) -> u8 { cells.get(address) else 0 }
+
+fn changes(before: Cells, after: Cells) -> Cells {
+  after.filter((address, value) => value != byte(before, address))
+}

@@ -1,0 +1,90 @@
+// Runs random families of processes under many schedules, and compares each run with the plain one.
+import random
+import /kernel/script { Op, Script }
+import /repeatable { Memory, Schedule, run }
+import ./plain { Cells, Ending }
+
+const memory_size = 1 << 25
+
+// Some share a line, some only a page, and some not even a page table.
+const addresses = [0, 1, 63, 64, 4095, 4096, 4100, 300_000, (1 << 25) - 1]
+
+fn random_ops(edit rng: random.Rng, depth: Int) -> List<Op> {
+  var ops = List<Op>(), uncollected = List<Int>(), started = 0
+  if rng.chance(0.8) { ops.push(:survive) }
+  for _ in 0..rng.below(3 + 7 * depth) {
+    address = addresses[rng.below(addresses.size)]
+    match rng.below(100) {
+      0..=24 => ops.push(:store(address, u8(rng.below(3))))
+      25..=34 => ops.push(:add(address, addresses[rng.below(addresses.size)]))
+      35..=44 => ops.push(:print(address))
+      45..=64 if not uncollected.is_empty() =>
+        ops.push(:collect(uncollected.remove(rng.below(uncollected.size))))
+      65 => ops.push(if rng.chance(0.5) { :give_up } else { :collect(rng.below(4)) })
+      _ if depth > 0 => {
+        ops.push(:start(random_ops(edit rng, rng.below(depth))))
+        started += 1
+        uncollected.push(started)
+      }
+      else => ops.push(:store(address, u8(rng.below(3))))
+    }
+  }
+
+  rng.shuffle(edit uncollected)
+  for child in uncollected {
+    if rng.chance(0.99) { ops.push(:collect(child)) }
+  }
+
+  ops
+}
+
+fn memory_of(cells: Cells) -> Memory {
+  var memory = Memory.new(memory_size)
+  for address, value in cells { memory.store_byte(address, value) }
+  memory
+}
+
+fn run_kernel(ops: [Op], inputs: Cells, schedule: Schedule) -> (Memory, Text, Text?) {
+  memory = memory_of(inputs)
+  outcome = run(Script.new(ops), memory, schedule) catch stopped {
+    return (stopped.memory, stopped.output, "{stopped.fault}")
+  }
+
+  (outcome.memory, outcome.output, none)
+}
+
+// Returns how the family ended.
+fn compare_with_plain(seed: Int, schedules: [Schedule]) -> Ending {
+  var rng = random.new(seed)
+  inputs = Map.of_pairs([(1, u8(1)), (4096, u8(2))])
+  ops = random_ops(edit rng, 3)
+  expected = plain.run("1", ops, inputs)
+  for schedule in schedules {
+    (memory, output, fault) = run_kernel(ops, inputs, schedule)
+    expect output == expected.output and fault == expected.fault
+    expect memory == memory_of(expected.cells)
+  }
+
+  expected
+}
+
+test "any family under any schedule ends as the plain kernel's does" (
+  seed: Int,
+  schedule: Schedule,
+) {
+  _ = compare_with_plain(seed, [
+    schedule,
+    Schedule { cores: 2, quantum: 3, order: :shuffled(seed) },
+  ])
+}
+
+test "two hundred families agree with the plain kernel, and end in every way" {
+  set_time_limit(120s)
+  schedules = [Schedule {}, Schedule { cores: 1, quantum: 1, order: :oldest_first }]
+  endings = List.filled_by(200, seed => compare_with_plain(seed, schedules))
+  expect endings.count(ending => ending.fault is none) > 100
+  expect endings.count(ending => ending.output.contains("; conflict")) > 20
+  for words in ["conflict", "gave up", "has no child", "without collecting"] {
+    expect endings.any(ending => ending.fault is some(fault) and fault.contains(words))
+  }
+}
