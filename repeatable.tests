@@ -95,3 +95,24 @@ test "a smaller quantum preempts more often" {
   expect run(script, Memory.new(1), Schedule { quantum: 2 }).turns == 3
   expect run(script, Memory.new(1)).turns == 1
 }
+
+type Accessor {}
+
+Accessor is Program {
+  fn step(edit self, edit process: Process) -> Call<Accessor> {
+    process.store_int(8, process.load_int(0) + process.memory_size())
+    process.store_float(16, 0.5)
+    process.store_floats(24, [process.load_float(16), 2.0])
+    process.store_bytes(40, process.load_bytes(8, 1))
+    process.print("{process.load_floats(16, 3)}")
+    :return_to_parent
+  }
+}
+
+test "a process reads its inputs and writes every kind of value" {
+  var inputs = Memory.new(41)
+  inputs.store_int(0, 100)
+  outcome = run(Accessor {}, inputs)
+  expect outcome.memory.load_int(8) == 141 and outcome.memory.load_byte(40) == 141
+  expect outcome.output == "[0.5, 0.5, 2]\n"
+}

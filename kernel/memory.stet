@@ -22,7 +22,7 @@ pub Memory is Equal {
 
 // Some of the `size` bytes that start at `address` are outside the memory. None was read or
 // written.
-pub data BadAddress { address: Int, size: Size }
+pub data BadAddress { address: Int, size: Int }
 
 pub BadAddress is Shown {
   fn text(self) -> Text {
@@ -90,6 +90,55 @@ pub fn Memory.store_bytes(edit self, address: Int, bytes: [u8]) fails BadAddress
   }
 }
 
+// This looks up each page once, and so is much faster than a `load_float` for each item.
+pub fn Memory.load_floats(self, address: Int, count: Size) -> List<F64> fails BadAddress {
+  start = @check(address, count * word_size)
+  var floats = List<F64>.filled(count, 0.0), done = 0
+  while done < count {
+    at = start + done * word_size
+    offset = at % page_size
+    whole = min(count - done, (page_size - offset) / word_size)
+    if whole == 0 {
+      floats[done] = @load_float(at)  // This one lies across two pages.
+      done += 1
+    } else {
+      decode_floats(@page(at / page_size)[offset..], edit floats[done..done + whole])
+      done += whole
+    }
+  }
+
+  floats
+}
+
+pub fn Memory.store_floats(edit self, address: Int, floats: [F64]) fails BadAddress {
+  start = @check(address, floats.size * word_size)
+  var done = 0
+  while done < floats.size {
+    at = start + done * word_size
+    offset = at % page_size
+    whole = min(floats.size - done, (page_size - offset) / word_size)
+    if whole == 0 {
+      @store_float(at, floats[done])  // This one lies across two pages.
+      done += 1
+    } else {
+      encode_floats(floats[done..done + whole], edit @page_to_write(at / page_size)[offset..])
+      done += whole
+    }
+  }
+}
+
+simd fn decode_floats(bytes: [u8], edit floats: [F64]) {
+  require floats.size * word_size <= bytes.size
+
+  for i in 0..floats.size { floats[i] = F64.from_bits(bytes.load_le64(i * word_size)) }
+}
+
+simd fn encode_floats(floats: [F64], edit bytes: [u8]) {
+  require floats.size * word_size <= bytes.size
+
+  for i, value in floats { bytes.store_le64(i * word_size, value.bits()) }
+}
+
 // Removes the writes made since the last snapshot, so that the kernel can look them over before it
 // puts them back as shared pages.
 internal fn Memory.take_private_pages(edit self) -> List<(Size, Frozen<Page>)> {
@@ -121,7 +170,9 @@ inline fn Memory.store_word(edit self, address: Int, word: u64) fails BadAddress
   @page_to_write(at / page_size).store_le64(offset, word)
 }
 
-inline fn Memory.check(self, address: Int, size: Size) -> Size fails BadAddress {
+inline fn Memory.check(self, address: Int, size: Int) -> Size fails BadAddress {
+  require size >= 0
+
   if address < 0 or address > @size - size { fail BadAddress { address, size } }
   address
 }

@@ -8,6 +8,23 @@ test "numbers are little-endian, and may cross from one page to the next" {
   expect memory.load_float(address) == 1.5
 }
 
+test "a run of floats is stored and loaded as each would be alone" {
+  address = each(0, 3, page_size - 8, page_size - 1)
+  floats = List.filled_by(each(0, 1, 512, 1100), i => F64(i) / 7.0 - 3.0)
+  var together = Memory.new(4 * page_size), alone = Memory.new(4 * page_size)
+  together.store_floats(address, floats)
+  for i, value in floats { alone.store_float(address + 8 * i, value) }
+  expect together == alone
+  expect alone.load_floats(address, floats.size) == floats
+}
+
+test "a run of floats that doesn't fit is refused whole" {
+  var memory = Memory.new(23)
+  expect memory.store_floats(0, [1.0, 2.0, 3.0]) fails BadAddress { address: 0, size: 24 }
+  expect memory.load_floats(0, 1 << 56) fails BadAddress { address: 0, size: 0x800_0000_0000_0000 }
+  expect memory == Memory.new(23)
+}
+
 test "an access that is partly outside the memory is refused whole" {
   var memory = Memory.new(10)
   address = each(-1, 3, 10, Int.max_value(), Int.min_value())

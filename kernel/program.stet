@@ -72,6 +72,14 @@ pub fn Process.store_bytes(edit self, address: Int, bytes: [u8]) fails BadAddres
   @space.memory.store_bytes(address, bytes)
 }
 
+pub fn Process.load_floats(self, address: Int, count: Size) -> List<F64> fails BadAddress {
+  @space.memory.load_floats(address, count)
+}
+
+pub fn Process.store_floats(edit self, address: Int, floats: [F64]) fails BadAddress {
+  @space.memory.store_floats(address, floats)
+}
+
 internal fn Process.new(take id: Pid, take space: AddressSpace) -> Process {
   Process { id, space, output: "" }
 }
