@@ -82,6 +82,7 @@ fn AddressSpace.record_own_writes(edit self) {
 }
 
 fn AddressSpace.put_page(edit self, number: Size, take page: Frozen<Page>) {
+  // allow(slow-guard): there are no private pages during a meeting, so the check ends at once.
   @memory.put_shared_page(number, page)
   @touched[number] = page
 }

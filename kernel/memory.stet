@@ -182,6 +182,7 @@ inline fn Memory.page(self, number: Size) -> read Page {
 }
 
 inline fn Memory.page_to_write(edit self, number: Size) -> edit Page {
+  // allow(slow-guard): it is one more lookup, beside the copy of a whole page.
   if @private.get(number) is none { @private.add(number, Box.of(@shared.bytes(number))) }
   @private.get(number) else panic("the page was just made private")
 }

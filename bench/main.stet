@@ -1,0 +1,150 @@
+// Times the kernel on the shapes of work that strain it, and checks each answer.
+import repeatable { Call, Memory, Outcome, Process, Program, Schedule, run }
+
+// `fan` starts `count` children, collects them all, and does that `rounds` times over.
+type Work = fan(Fan) | tree(Tree) | leaf(Job, Int)
+
+data Fan { job: Job, count: Int, rounds: Int = 1, started: Int = 0, collected: Int = 0 }
+
+// Splits a range of slots between two children, down to single ones, which store their index.
+// If it's lopsided, the first child gets just one.
+data Tree { from: Int, to: Int, is_lopsided: Bool = false, calls: Int = 0 }
+
+// What each child of a fan does, given its index.
+type Job = fill_slot | raise_flag | scatter | grow_block | grow_block_singly | compute
+
+const block_floats = 1 << 19
+const compute_steps = 20_000_000
+
+Work is Program {
+  fn step(edit self, edit process: Process) -> Call<Work> {
+    match edit self {
+      :fan(fan) => fan.step()
+      :tree(tree) => tree.step(edit process)
+      :leaf(job, index) => {
+        do_job(job, index, edit process)
+        :return_to_parent
+      }
+    }
+  }
+}
+
+fn Fan.step(edit self) -> Call<Work> {
+  if @collected == @count * @rounds { return :return_to_parent }
+  if @started - @collected == @count or @collected % @count != 0 {
+    @collected += 1
+    return :collect(@collected)
+  }
+
+  @started += 1
+  :start(:leaf(@job, (@started - 1) % @count))
+}
+
+fn Tree.step(edit self, edit process: Process) -> Call<Work> {
+  if @to - @from == 1 {
+    process.store_int(8 * @from, @from)
+    return :return_to_parent
+  }
+
+  middle = if @is_lopsided { @from + 1 } else { (@from + @to) / 2 }
+  @calls += 1
+  match @calls {
+    1 => :start(:tree(Tree { from: @from, to: middle }))
+    2 => :start(:tree(Tree { from: middle, to: @to, is_lopsided: @is_lopsided }))
+    3 | 4 => :collect(@calls - 2)
+    else => :return_to_parent
+  }
+}
+
+fn do_job(job: Job, index: Int, edit process: Process) {
+  block = 8 * index * block_floats
+  match job {
+    :fill_slot => process.store_int(8 * index, index)
+    :raise_flag => process.store_byte(64 * (index % 2), 1)
+    :scatter => process.store_int(index << 26, index)
+    :grow_block => for at in block..block + 8 * block_floats by 4096 {
+      process.store_floats(at, process.load_floats(at, 512).map(x => x + 1.0))
+    }
+    :grow_block_singly => for at in block..block + 8 * block_floats by 8 {
+      process.store_float(at, process.load_float(at) + 1.0)
+    }
+    :compute => process.store_float(8 * index, computed(index))
+  }
+}
+
+fn computed(index: Int) -> F64 {
+  var x = F64(index)
+  for _ in 0..compute_steps { x = x * 0.999_999_99 + 1.0 }
+  x
+}
+
+data WrongAnswer { workload: Text }
+
+fn time(
+  workload: Str,
+  work: Work,
+  size: Size,
+  is_right: fn(Memory) -> Bool fails repeatable.BadAddress,
+) {
+  start = Clock.monotonic()
+  outcome = run(work, Memory.new(size))
+  Console.print("{"{(Clock.monotonic() - start).ms()}".pad_start(6)} ms  {workload}")
+  if not is_right(outcome.memory) { fail WrongAnswer { workload } }
+}
+
+fn has_indexes(memory: Memory, count: Int, stride: Int) -> Bool {
+  for index in 0..count {
+    if memory.load_int(stride * index) != index { return false }
+  }
+
+  true
+}
+
+fn main() {
+  time(
+    "64 children that compute",
+    :fan(Fan { job: :compute, count: 64 }),
+    512,
+    memory => memory.load_float(8 * 63) == computed(63),
+  )
+
+  for (how, job) in [("a page", Job.grow_block), ("a float", Job.grow_block_singly)] {
+    time(
+      "64 children rewrite 256 MiB 4 times, {how} at a time",
+      :fan(Fan { job, count: 64, rounds: 4 }),
+      1 << 28,
+      memory => memory.load_floats(0, 1 << 25).all(x => x == 4.0),
+    )
+  }
+
+  time(
+    "100,000 children store a number each",
+    :fan(Fan { job: :fill_slot, count: 100_000 }),
+    800_000,
+    memory => has_indexes(memory, 100_000, 8),
+  )
+  time(
+    "100,000 children raise the same two flags",
+    :fan(Fan { job: :raise_flag, count: 100_000 }),
+    128,
+    memory => memory.load_byte(0) == 1 and memory.load_byte(64) == 1,
+  )
+  time(
+    "16,384 children write all over 1 TiB",
+    :fan(Fan { job: :scatter, count: 1 << 14 }),
+    1 << 40,
+    memory => has_indexes(memory, 1 << 14, 1 << 26),
+  )
+  time(
+    "a binary tree of 524,287 processes",
+    :tree(Tree { from: 0, to: 1 << 18 }),
+    8 << 18,
+    memory => has_indexes(memory, 1 << 18, 8),
+  )
+  time(
+    "a family of 20,000 generations",
+    :tree(Tree { from: 0, to: 20_000, is_lopsided: true }),
+    160_000,
+    memory => has_indexes(memory, 20_000, 8),
+  )
+}
