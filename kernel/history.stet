@@ -3,7 +3,7 @@
 // Comparing a child's bytes with the parent's present ones wouldn't be enough. That can't say whose
 // value is there, and it misses a sibling's that has since been overwritten or was itself refused.
 import ./page { page_size }
-import ./page_change { PageChange }
+import ./page_change { PageChange, Summary }
 
 // The pages that a process changed, by their numbers.
 internal type Changes = Map<Size, PageChange>
@@ -14,13 +14,20 @@ internal const the_parent = 0
 // The children numbered up to `last_child` had their snapshots by then, so they didn't see this.
 type Entry { author: Size, last_child: Size, change: PageChange }
 
-// Each page's entries are in the order in which they were recorded. No child with a number below
-// `oldest_child` is uncollected.
+// A page with this many entries gets a summary. Without one, each of n children that raise the same
+// flag would be compared with all the others.
+const crowded = 4
+
+// The entries are in the order in which they were recorded. The summary covers them all, and may
+// cover forgotten ones too, so it can rule a collision out but can't confirm one.
+type PageHistory { entries: Deque<Entry> = Deque(), summary: Box<Summary>? = none }
+
+// No child with a number below `oldest_child` is uncollected.
 internal type History {
   last_child: Size = 0,
   oldest_child: Size = 1,
   uncollected: Set<Size> = Set(),
-  pages: Map<Size, Deque<Entry>> = Map(),
+  pages: Map<Size, PageHistory> = Map(),
 }
 
 // A byte that a child changed to `value`, and that the author `rival` changed to another.
@@ -54,18 +61,29 @@ internal fn History.remove_child(edit self, child: Size) {
 internal fn History.record(edit self, author: Size, page: Size, take change: PageChange) {
   if @uncollected.is_empty() { return }
 
-  edit entries = @pages.get_or_insert_by(page, () => Deque())
-  while entries.first() is some(oldest) and oldest.last_child < @oldest_child {
-    entries.pop_front()
+  edit past = @pages.get_or_insert_by(page, () => PageHistory {})
+  while past.entries.first() is some(oldest) and oldest.last_child < @oldest_child {
+    past.entries.pop_front()
   }
 
-  entries.push_back(Entry { author, last_child: @last_child, change })
+  past.add(Entry { author, last_child: @last_child, change })
+}
+
+fn PageHistory.add(edit self, take entry: Entry) {
+  if @summary is none and @entries.size + 1 >= crowded {
+    var summary = Box.of(Summary.new())
+    for earlier in @entries { summary.add(earlier.change) }
+    @summary = summary
+  }
+
+  if edit @summary is some(summary) { summary.add(entry.change) }
+  @entries.push_back(entry)
 }
 
 // Whether anyone has changed this page since the child took its snapshot.
 internal fn History.has_changed_since(self, child: Size, page: Size) -> Bool {
-  @pages.get(page) is some(entries)
-    and entries.last() is some(newest)
+  @pages.get(page) is some(past)
+    and past.entries.last() is some(newest)
     and newest.last_child >= child
 }
 
@@ -74,9 +92,11 @@ internal fn History.has_changed_since(self, child: Size, page: Size) -> Bool {
 internal fn History.collisions(self, child: Size, changes: Changes) -> List<Collision> {
   var lowest = Map<Size, Collision>()
   for page, change in changes {
-    entries = @pages.get(page) else continue
-    for at in reverse 0..entries.size {
-      entry = entries[at]
+    past = @pages.get(page) else continue
+    if past.summary is some(summary) and not summary.clashes_with(change) { continue }
+
+    for at in reverse 0..past.entries.size {
+      entry = past.entries[at]
       if entry.last_child < child { break }
 
       found = entry.collision(page, change) else continue

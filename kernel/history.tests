@@ -15,7 +15,19 @@ test "a steady turnover of children needs no more room" {
     _ = history.add_child()
   }
 
-  expect history.pages.get(0) is some(entries) and entries.size == 2
+  expect history.pages.get(0) is some(past) and past.entries.size == 2
   for child in 101..=103 { history.remove_child(child) }
   expect history.pages.is_empty()
+}
+
+test "one dissenter is found in a crowd, wherever it stands" {
+  dissenter = each(1..=10)
+  var history = History.new()
+  for _ in 0..11 { _ = history.add_child() }
+  for child in 1..=10 {
+    history.record(child, 0, change_to(if child == dissenter { 3 } else { 1 }))
+  }
+
+  collisions = history.collisions(11, Map.of_pairs([(0, change_to(1))]))
+  expect collisions == [Collision { rival: dissenter, address: 0, value: 1, rival_value: 3 }]
 }

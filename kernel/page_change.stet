@@ -82,3 +82,50 @@ simd fn blend(lines: u64, before: Page, after: Page, edit page: Page) {
     left = masks.clear_first_set_bit(left)
   }
 }
+
+// Sums up any number of changes to one page. For each byte, it has the bits that some change left
+// as 1, and the bits that some change left as 0.
+internal type Summary { ones: Page, zeros: Page }
+
+internal fn Summary.new() -> Summary { Summary { ones: [0; page_size], zeros: [0; page_size] } }
+
+internal fn Summary.add(edit self, change: PageChange) {
+  @add_lines(change.changed_lines, bytes_of(change.before), change.after.value)
+}
+
+simd fn Summary.add_lines(edit self, lines: u64, before: Page, after: Page) {
+  var left = lines
+  while left != 0 {
+    start = masks.first_set_bit(left) * line_size
+    for k in 0..line_size {
+      at = start + k
+      @ones[at] |= if after[at] != before[at] { after[at] } else { 0 }
+      @zeros[at] |= if after[at] != before[at] { ~after[at] } else { 0 }
+    }
+
+    left = masks.clear_first_set_bit(left)
+  }
+}
+
+// Whether this change clashes with any that was added.
+internal fn Summary.clashes_with(self, change: PageChange) -> Bool {
+  @clashes_in(change.changed_lines, bytes_of(change.before), change.after.value)
+}
+
+simd fn Summary.clashes_in(self, lines: u64, before: Page, after: Page) -> Bool {
+  var left = lines
+  while left != 0 {
+    start = masks.first_set_bit(left) * line_size
+    var disputed: u8 = 0
+    for k in 0..line_size {
+      at = start + k
+      bits = (@ones[at] & ~after[at]) | (@zeros[at] & after[at])
+      disputed |= if after[at] != before[at] { bits } else { 0 }
+    }
+
+    if disputed != 0 { return true }
+    left = masks.clear_first_set_bit(left)
+  }
+
+  false
+}
