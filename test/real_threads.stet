@@ -1,0 +1,72 @@
+// Stet's tests run a round's processes one after another, so this is what checks them on real
+// threads. Large random families fight over a few pages, and every schedule has to end as one core
+// does.
+import random
+import repeatable { Call, Fault, Memory, Outcome, Process, Program, Schedule, run }
+
+const memory_size = 64 * 1024
+const generations = 3
+
+type Churn {
+  rng: random.Rng,
+  depth: Int,
+  steps_left: Int = 60,
+  started: Int = 0,
+  uncollected: List<Int> = [],
+  unprinted: Fault? = none,
+}
+
+Churn is Program {
+  fn step(edit self, edit process: Process) -> Call<Churn> {
+    if @unprinted.take() is some(fault) { process.print("{fault}") }
+    if @steps_left == 0 { return @collect_any() else :return_to_parent }
+
+    @steps_left -= 1
+    if @rng.chance(0.1) { return @collect_any() else :keep_running }
+    if @depth < generations and @rng.chance(0.25) {
+      @started += 1
+      @uncollected.push(@started)
+      return :start(Churn { rng: random.new(@rng.next()), depth: @depth + 1 })
+    }
+
+    seen = process.load_byte(@rng.below(memory_size))
+    if @rng.chance(0.1) {
+      process.store_byte(@rng.below(memory_size), seen +% u8.wrap(@rng.next()))
+    }
+
+    if @steps_left == 0 { process.print("{process.id} sees {seen}") }
+    :keep_running
+  }
+
+  fn recover(edit self, fault: Fault) -> Bool {
+    @unprinted = fault
+    true
+  }
+}
+
+fn Churn.collect_any(edit self) -> Call<Churn>? {
+  if @uncollected.is_empty() { return none }
+  :collect(@uncollected.swap_remove(@rng.below(@uncollected.size)))
+}
+
+fn run_family(seed: Int, schedule: Schedule) -> Outcome {
+  run(Churn { rng: random.new(seed), depth: 0 }, Memory.new(memory_size), schedule)
+}
+
+data Failed { why: Text }
+
+fn main() {
+  for seed in 0..10 {
+    alone = run_family(seed, Schedule { cores: 1 })
+    if not alone.output.contains("conflict") or alone.memory == Memory.new(memory_size) {
+      fail Failed { why: "family {seed} needs both a conflict and a merge to be a fair test" }
+    }
+
+    for cores in [2, 4, 64, 1000] {
+      together = run_family(seed, Schedule { cores, quantum: 20, order: :shuffled(seed + cores) })
+      if together.memory != alone.memory or together.output != alone.output {
+        fail Failed { why: "family {seed} ended differently on {cores} cores" }
+      }
+    }
+  }
+}
