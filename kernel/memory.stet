@@ -146,7 +146,7 @@ internal fn Memory.take_private_pages(edit self) -> List<(Size, Frozen<Page>)> {
 }
 
 internal fn Memory.put_shared_page(edit self, number: Size, take page: Frozen<Page>) {
-  require @private.get(number) is none
+  require @private.count == 0
 
   @shared.put(number, page)
 }
@@ -182,7 +182,6 @@ inline fn Memory.page(self, number: Size) -> read Page {
 }
 
 inline fn Memory.page_to_write(edit self, number: Size) -> edit Page {
-  // allow(slow-guard): it is one more lookup, beside the copy of a whole page.
   if @private.get(number) is none { @private.add(number, Box.of(@shared.bytes(number))) }
   @private.get(number) else panic("the page was just made private")
 }

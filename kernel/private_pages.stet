@@ -11,7 +11,7 @@ const golden_ratio: u64 = 0x9e37_79b9_7f4a_7c15
 type Slot { number: Size = 0, page: Box<Page>? = none }
 
 // The number of slots is a power of two, and at most half of them are in use.
-internal type PrivatePages { slots: List<Slot>, count: Size }
+internal type PrivatePages { slots: List<Slot>, internal readonly count: Size }
 
 internal fn PrivatePages.new() -> PrivatePages {
   PrivatePages { slots: List.filled(first_capacity, Slot {}), count: 0 }
@@ -36,10 +36,10 @@ internal fn PrivatePages.numbers(self) -> List<Size> {
 }
 
 internal fn PrivatePages.add(edit self, number: Size, take page: Box<Page>) {
-  require @get(number) is none
-
   if 2 * (@count + 1) > @slots.size { @grow() }
-  @slots[@slot_of(number)] = Slot { number, page }
+  edit slot = @slots[@slot_of(number)]
+  if slot.page is not none { panic("a page is made private only once") }
+  slot = Slot { number, page }
   @count += 1
 }
 
