@@ -117,7 +117,6 @@ internal fn History.collisions(self, child: Size, changes: Changes) -> List<Coll
 
   var lowest = Map<Size, Collision>()
   for page, change in changes {
-    invariant is_by_rival(lowest)
     invariant every done, earlier in changes {
       if not _rest.has(done) and @pages.get(done) is some(past) {
         past.rivals_are_in(lowest, child, earlier)
@@ -145,9 +144,6 @@ fn PageHistory.add_collisions(
 
   for at in reverse 0..@entries.size {
     invariant is_by_rival(lowest) and every rival, _ in old lowest { lowest.has(rival) }
-    invariant every i in at..@entries.size {
-      if @entries[i].competes_with(child, change) { lowest.has(@entries[i].author) }
-    }
 
     entry = @entries[at]
     if entry.last_child < child { break }
