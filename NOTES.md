@@ -4,6 +4,8 @@
 - **Which two children compete?** Taken to be any two of one parent whose lives overlap. A child
   that starts after another was collected has seen that one's work, and may overwrite it.
   Otherwise no forecast could run a second round.
+- **Does a child that faulted compete?** No. It never returned, so it has no changes to offer, and
+  its parent gets its fault in place of a conflict.
 - **Is the byte really the unit?** Taken literally. So if two children change *different* bytes of
   one 8-byte number, both changes merge, and the number is one that neither wrote. It's the same
   number on every run. Give each child its own numbers to write.
@@ -20,3 +22,20 @@
    was at the start, and a parent sees a child's only by collecting it.
 6. Output and process numbers follow the family tree.
 7. Collecting a child compares only the pages that it touched, however large the memory is.
+
+## Other rules
+- A refused child still competes with its siblings, so of three children that give a byte three
+  values, every pair is named.
+- A conflict is found when the later of the two children is collected. So a parent that doesn't
+  recover reports the first conflict only.
+- The parent's own writes count as they stand at each of its starts and collects. A child's count as
+  they stand when it returns, and include what it merged from its own children.
+- A conflict gives one byte for each rival, the lowest at which the two compete.
+- A collected child's output is kept even if it faulted or conflicts. An uncollected child's is lost.
+- A child whose parent has faulted still runs to its end, and `run` waits for it.
+- Nothing limits a process's steps, and a step can't be interrupted. A process that loops forever
+  hangs the run, and a panic in a step ends the whole program.
+- `recover` is asked only about a collected child. A process's own fault always ends it.
+- A memory starts as zeros and has a fixed size. Ints and floats are 8 little-endian bytes at any
+  address, and every NaN is stored as the same bytes.
+- `Outcome.turns` is the only part of a result that depends on the schedule.
