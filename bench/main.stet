@@ -79,17 +79,29 @@ fn computed(index: Int) -> F64 {
 }
 
 data WrongAnswer { workload: Text }
+data TooSlow { workload: Text }
+
+// Each workload takes under 5 s on one core, and a minute or more if its cost becomes quadratic.
+const time_limit = 30s
 
 fn time(
   workload: Str,
   work: Work,
-  size: Size,
+  take inputs: Memory,
   is_right: fn(Memory) -> Bool fails repeatable.BadAddress,
 ) {
   start = Clock.monotonic()
-  outcome = run(work, Memory.new(size))
-  Console.print("{"{(Clock.monotonic() - start).ms()}".pad_start(6)} ms  {workload}")
+  outcome = run(work, inputs)
+  taken = Clock.monotonic() - start
+  Console.print("{"{taken.ms()}".pad_start(6)} ms  {workload}")
   if not is_right(outcome.memory) { fail WrongAnswer { workload } }
+  if taken > time_limit { fail TooSlow { workload } }
+}
+
+fn with_every_page_written(size: Size) -> Memory {
+  var memory = Memory.new(size)
+  for address in 0..size by 4096 { memory.store_int(address, -1) }
+  memory
 }
 
 fn has_indexes(memory: Memory, count: Int, stride: Int) -> Bool {
@@ -104,7 +116,7 @@ fn main() {
   time(
     "64 children that compute",
     :fan(Fan { job: :compute, count: 64 }),
-    512,
+    Memory.new(512),
     memory => memory.load_float(8 * 63) == computed(63),
   )
 
@@ -112,7 +124,7 @@ fn main() {
     time(
       "64 children rewrite 256 MiB 4 times, {how} at a time",
       :fan(Fan { job, count: 64, rounds: 4 }),
-      1 << 28,
+      Memory.new(1 << 28),
       memory => memory.load_floats(0, 1 << 25).all(x => x == 4.0),
     )
   }
@@ -120,31 +132,37 @@ fn main() {
   time(
     "100,000 children store a number each",
     :fan(Fan { job: :fill_slot, count: 100_000 }),
-    800_000,
+    Memory.new(800_000),
+    memory => has_indexes(memory, 100_000, 8),
+  )
+  time(
+    "the same, where each inherits 256 MiB of written pages",
+    :fan(Fan { job: :fill_slot, count: 100_000 }),
+    with_every_page_written(1 << 28),
     memory => has_indexes(memory, 100_000, 8),
   )
   time(
     "100,000 children raise the same two flags",
     :fan(Fan { job: :raise_flag, count: 100_000 }),
-    128,
+    Memory.new(128),
     memory => memory.load_byte(0) == 1 and memory.load_byte(64) == 1,
   )
   time(
     "16,384 children write all over 1 TiB",
     :fan(Fan { job: :scatter, count: 1 << 14 }),
-    1 << 40,
+    Memory.new(1 << 40),
     memory => has_indexes(memory, 1 << 14, 1 << 26),
   )
   time(
     "a binary tree of 524,287 processes",
     :tree(Tree { from: 0, to: 1 << 18 }),
-    8 << 18,
+    Memory.new(8 << 18),
     memory => has_indexes(memory, 1 << 18, 8),
   )
   time(
     "a family of 20,000 generations",
     :tree(Tree { from: 0, to: 20_000, is_lopsided: true }),
-    160_000,
+    Memory.new(160_000),
     memory => has_indexes(memory, 20_000, 8),
   )
 }
