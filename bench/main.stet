@@ -2,13 +2,17 @@
 import repeatable { Call, Memory, Outcome, Process, Program, Schedule, run }
 
 // `fan` starts `count` children, collects them all, and does that `rounds` times over.
-type Work = fan(Fan) | tree(Tree) | leaf(Job, Int)
+type Work = fan(Fan) | tree(Tree) | straggler(Straggler) | leaf(Job, Int)
 
 data Fan { job: Job, count: Int, rounds: Int = 1, started: Int = 0, collected: Int = 0 }
 
 // Splits a range of slots between two children, down to single ones, which store their index.
 // If it's lopsided, the first child gets just one.
 data Tree { from: Int, to: Int, is_lopsided: Bool = false, calls: Int = 0 }
+
+// Starts one child, sets byte 0 to 2, and starts `count` more that set it to 1. The first child is
+// collected last, so the 2 stays in the history, though the others all saw it.
+data Straggler { count: Int, calls: Int = 0 }
 
 // What each child of a fan does, given its index.
 type Job = fill_slot | raise_flag | scatter | grow_block | grow_block_singly | compute
@@ -21,6 +25,7 @@ Work is Program {
     match edit self {
       :fan(fan) => fan.step()
       :tree(tree) => tree.step(edit process)
+      :straggler(straggler) => straggler.step(edit process)
       :leaf(job, index) => {
         do_job(job, index, edit process)
         :return_to_parent
@@ -54,6 +59,15 @@ fn Tree.step(edit self, edit process: Process) -> Call<Work> {
     3 | 4 => :collect(@calls - 2)
     else => :return_to_parent
   }
+}
+
+fn Straggler.step(edit self, edit process: Process) -> Call<Work> {
+  @calls += 1
+  if @calls == 1 { return :start(:leaf(:fill_slot, 1)) }
+  if @calls == 2 { process.store_byte(0, 2) }
+  if @calls <= @count + 1 { return :start(:leaf(:raise_flag, 0)) }
+  if @calls <= 2 * @count + 1 { return :collect(@calls - @count) }
+  if @calls == 2 * @count + 2 { :collect(1) } else { :return_to_parent }
 }
 
 fn do_job(job: Job, index: Int, edit process: Process) {
@@ -146,6 +160,12 @@ fn main() {
     :fan(Fan { job: :raise_flag, count: 100_000 }),
     Memory.new(128),
     memory => memory.load_byte(0) == 1 and memory.load_byte(64) == 1,
+  )
+  time(
+    "100,000 children overwrite a byte that an older one hasn't seen",
+    :straggler(Straggler { count: 100_000 }),
+    Memory.new(16),
+    memory => memory.load_byte(0) == 1 and memory.load_int(8) == 1,
   )
   time(
     "16,384 children write all over 1 TiB",

@@ -12,20 +12,29 @@ internal type Changes = Map<Size, PageChange>
 internal const the_parent = 0
 
 // The children numbered up to `last_child` had their snapshots by then, so they didn't see this.
-type Entry { author: Size, last_child: Size, change: PageChange }
+type Entry { author: Size, last_child: Size, change: PageChange, run: Box<Run>? }
 
-// A page with this many entries gets a summary. Without one, each of n children that raise the same
-// flag would be compared with all the others.
-const crowded = 4
+// Sums up the `length` entries that end with the one that holds it, so that a child which clashes
+// with none of them can pass them all at once. Otherwise each of n children that raise the same
+// flag would be compared with all the others. Some of those entries may have been forgotten, so a
+// run can rule a collision out but can't confirm one.
+type Run { length: Size where it >= 1, summary: Summary }
 
-// The entries are in the order in which they were recorded. The summary covers them all, and may
-// cover forgotten ones too, so it can rule a collision out but can't confirm one.
-type PageHistory { entries: Deque<Entry> = Deque(), summary: Box<Summary>? = none }
+// Every 16th entry ends a run of 16, every 32nd a run of 32, and so on. So few runs cover any
+// stretch of entries, wherever it starts, and one entry that differs spoils few of them.
+const shortest_run = 16
+
+// The entries are in the order in which they were recorded. `added` counts forgotten ones too.
+type PageHistory { entries: Deque<Entry> = Deque(), added: Size = 0 }
   claim every i in 0..@entries.size {
     every j in 0..i { @entries[j].last_child <= @entries[i].last_child }
   }
-  claim if @summary is some(summary) {
-    every i in 0..@entries.size { summary.covers(@entries[i].change) }
+  claim every i in 0..@entries.size {
+    if @entries[i].run is some(run) {
+      every j in 0..=i {
+        j <= i - run.length or run.summary.covers(@entries[j].change)
+      }
+    }
   }
 
 // No child with a number below `oldest_child` is uncollected.
@@ -72,7 +81,7 @@ internal fn History.record(edit self, author: Size, page: Size, take change: Pag
 
   edit past = @pages.get_or_insert_by(page, () => PageHistory {})
   past.forget_before(@oldest_child)
-  past.add(Entry { author, last_child: @last_child, change })
+  past.add(author, @last_child, change)
 }
 
 fn PageHistory.forget_before(edit self, oldest_child: Size) {
@@ -88,17 +97,40 @@ fn PageHistory.forget_before(edit self, oldest_child: Size) {
   }
 }
 
-fn PageHistory.add(edit self, take entry: Entry) {
-  proved require every i in 0..@entries.size { @entries[i].last_child <= entry.last_child }
+fn PageHistory.add(edit self, author: Size, last_child: Size, take change: PageChange) {
+  proved require every i in 0..@entries.size { @entries[i].last_child <= last_child }
 
-  if @summary is none and @entries.size + 1 >= crowded {
-    var summary = Box.of(Summary.new())
-    for earlier in @entries { summary.add(earlier.change) }
-    @summary = summary
+  @added += 1
+  length = @added & -@added
+  var run: Box<Run>? = none
+  if min(length, @entries.size + 1) >= shortest_run {
+    var summary = @sum_up_from(max(@entries.size + 1 - length, 0))
+    summary.add(change)
+    run = Box.of(Run { length, summary })
   }
 
-  if edit @summary is some(summary) { summary.add(entry.change) }
-  @entries.push_back(entry)
+  @entries.push_back(Entry { author, last_child, change, run })
+}
+
+fn PageHistory.sum_up_from(self, start: Size) -> Summary {
+  claim every i in start..@entries.size { result.covers(@entries[i].change) }
+
+  var summary = Summary.new(), end = @entries.size
+  while end > start {
+    invariant end <= @entries.size
+    invariant every i in start..@entries.size { i < end or summary.covers(@entries[i].change) }
+
+    entry = @entries[end - 1]
+    if entry.run is some(run) {
+      summary.add_all(run.summary)
+      end -= run.length
+    } else {
+      summary.add(entry.change)
+      end -= 1
+    }
+  }
+
+  summary
 }
 
 // Whether anyone has changed this page since the child took its snapshot.
@@ -140,14 +172,20 @@ fn PageHistory.add_collisions(
   claim is_by_rival(lowest) and @rivals_are_in(lowest, child, change)
   claim every rival, _ in old lowest { lowest.has(rival) }
 
-  if @summary is some(summary) and not summary.clashes_with(change) { return }
-
-  for at in reverse 0..@entries.size {
+  var end = @entries.size
+  while end > 0 and @entries[end - 1].last_child >= child {
     invariant is_by_rival(lowest) and every rival, _ in old lowest { lowest.has(rival) }
+    invariant end <= @entries.size and every i in 0..@entries.size {
+      if i >= end and @entries[i].competes_with(child, change) { lowest.has(@entries[i].author) }
+    }
 
-    entry = @entries[at]
-    if entry.last_child < child { break }
+    entry = @entries[end - 1]
+    if entry.run is some(run) and not run.summary.clashes_with(change) {
+      end -= run.length
+      continue
+    }
 
+    end -= 1
     found = entry.collision(page, change) else continue
     edit kept = lowest.get_or_insert(found.rival, found)
     if found.address < kept.address { kept = found }

@@ -53,11 +53,32 @@ fn run_kernel(ops: [Op], inputs: Cells, schedule: Schedule) -> (Memory, Text, Te
   (outcome.memory, outcome.output, none)
 }
 
-// Returns how the family ended.
-fn compare_with_plain(seed: Int, schedules: [Schedule]) -> Ending {
+fn random_family(seed: Int) -> List<Op> {
   var rng = random.new(seed)
+  random_ops(edit rng, 3)
+}
+
+// One parent with many children at once, which mostly agree on one page. So its history is long,
+// and a rival has to be found among the runs that sum it up.
+fn random_crowd(seed: Int) -> List<Op> {
+  var rng = random.new(seed), ops: List<Op> = [:survive], uncollected = List<Int>()
+  for child in 1..=150 {
+    value = u8(if rng.chance(0.05) { rng.below(4) } else { 1 })
+    ops.push(:start([:store(64 * rng.below(3), value), :store(1000 + child, 1)]))
+    uncollected.push(child)
+    if rng.chance(0.1) { ops.push(:store(64 * rng.below(3), u8(rng.below(2)))) }
+    while uncollected.size > 40 and rng.chance(0.5) {
+      ops.push(:collect(uncollected.remove(rng.below(1 + rng.below(uncollected.size)))))
+    }
+  }
+
+  rng.shuffle(edit uncollected)
+  ops + uncollected.map(child => Op.collect(child))
+}
+
+// Returns how the family ended.
+fn compare_with_plain(ops: [Op], schedules: [Schedule]) -> Ending {
   inputs = Map.of_pairs([(1, u8(1)), (4096, u8(2))])
-  ops = random_ops(edit rng, 3)
   expected = plain.run("1", ops, inputs)
   for schedule in schedules {
     (memory, output, fault) = run_kernel(ops, inputs, schedule)
@@ -72,7 +93,7 @@ test "any family under any schedule ends as the plain kernel's does" (
   seed: Int,
   schedule: Schedule,
 ) {
-  _ = compare_with_plain(seed, [
+  _ = compare_with_plain(random_family(seed), [
     schedule,
     Schedule { cores: 2, quantum: 3, order: :shuffled(seed) },
   ])
@@ -81,10 +102,17 @@ test "any family under any schedule ends as the plain kernel's does" (
 test "two hundred families agree with the plain kernel, and end in every way" {
   set_time_limit(120s)
   schedules = [Schedule {}, Schedule { cores: 1, quantum: 1, order: :oldest_first }]
-  endings = List.filled_by(200, seed => compare_with_plain(seed, schedules))
+  endings = List.filled_by(200, seed => compare_with_plain(random_family(seed), schedules))
   expect endings.count(ending => ending.fault is none) > 100
   expect endings.count(ending => ending.output.contains("; conflict")) > 20
   for words in ["conflict", "gave up", "has no child", "without collecting"] {
     expect endings.any(ending => ending.fault is some(fault) and fault.contains(words))
   }
+}
+
+test "a crowd of children ends as the plain kernel's does" {
+  set_time_limit(120s)
+  ending = compare_with_plain(random_crowd(each(0..8)), [Schedule {}])
+  expect ending.fault is none and ending.output.contains("conflict")
+  expect ending.cells.count((address, _) => 1000 < address <= 1150) > 10
 }
