@@ -27,7 +27,7 @@ internal fn AddressSpace.fork(edit self) -> (Size, AddressSpace) {
 
 // Compares the pages that were touched with the snapshot, and returns those that differ.
 internal fn AddressSpace.into_changes(take self) -> Changes {
-  for (number, page) in take @memory.take_private_pages() { @touched[number] = page }
+  for number, page in take @memory.take_private_pages() { @touched[number] = page }
 
   var changes = Changes()
   for number, page in @touched {
@@ -82,7 +82,7 @@ fn AddressSpace.merge(edit self, child: Size, changes: Changes) -> List<Collisio
 
 // Every meeting begins with this, so that the parent's writes compete as a child's do.
 fn AddressSpace.record_own_writes(edit self) {
-  for (number, page) in take @memory.take_private_pages() {
+  for number, page in take @memory.take_private_pages() {
     change = PageChange.between(@memory.shared.get(number), page) else continue
     @history.record(the_parent, number, change)
     @put_page(number, page)

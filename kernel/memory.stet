@@ -37,7 +37,7 @@ pub fn Memory.new(size: Size) -> Memory {
 
 // Returns a copy that shares every page with this memory, until one of the two writes to it.
 pub fn Memory.snapshot(edit self) -> Memory {
-  for (number, page) in take @private.freeze_all() { @shared.put(number, page) }
+  for number, page in take @private.freeze_all() { @shared.put(number, page) }
   Memory { size: @size, shared: @shared, private: PrivatePages.new() }
 }
 
@@ -141,7 +141,7 @@ simd fn encode_floats(floats: [F64], edit bytes: [u8]) {
 
 // Removes the writes made since the last snapshot, so that the kernel can look them over before it
 // puts them back as shared pages.
-internal fn Memory.take_private_pages(edit self) -> List<(Size, Frozen<Page>)> {
+internal fn Memory.take_private_pages(edit self) -> Map<Size, Frozen<Page>> {
   @private.freeze_all()
 }
 

@@ -10,18 +10,84 @@ const golden_ratio: u64 = 0x9e37_79b9_7f4a_7c15
 
 type Slot { number: Size = 0, page: Box<Page>? = none }
 
-// The number of slots is a power of two, and at most half of them are in use.
-internal type PrivatePages { slots: List<Slot>, internal readonly count: Size }
+// At most half of the slots are in use. `places` says which slot has each page.
+internal type PrivatePages {
+  slots: List<Slot>,
+  internal readonly count: Size,
+  places: ProofOnly<SpecMap<Size, Size>>,
+}
+  claim is_power_of_two(@slots.size) and @count == in_use(@slots)
+  claim every number, at in @places {
+    at < @slots.size and @slots[at].page is not none and @slots[at].number == number
+  }
+  claim every at in 0..@slots.size {
+    @slots[at].page is none or @places.get(@slots[at].number) == at
+  }
+  // A search meets no empty slot before it gets to its page.
+  claim every number, at in @places {
+    every passed in 0..@slots.size {
+      if is_on_the_way(first_slot(number, @slots.size), passed, at) {
+        @slots[passed].page is not none
+      }
+    }
+  }
 
-internal fn PrivatePages.new() -> PrivatePages {
-  PrivatePages { slots: List.filled(first_capacity, Slot {}), count: 0 }
+spec fn in_use(slots: [Slot]) -> Int { slots.count(slot => slot.page is not none) }
+
+spec fn is_power_of_two(size: Size) -> Bool { size > 0 and size & (size - 1) == 0 }
+
+// Whether a search that goes from one slot to another, around the end if need be, passes this one.
+spec fn is_on_the_way(from: Int, passed: Int, to: Int) -> Bool {
+  if from <= to { from <= passed < to } else { from <= passed or passed < to }
+}
+
+// The page that the table has under this number.
+internal spec fn PrivatePages.entry(self, number: Size) -> Page? {
+  if @places.get(number) is some(at) and @slots.get(at) is some(slot) and slot.page is some(page) {
+    page.value
+  } else {
+    none
+  }
+}
+
+internal fn PrivatePages.new(capacity: Size = first_capacity) -> PrivatePages {
+  proved require is_power_of_two(capacity)
+  claim result.count == 0 and every number: Size { result.entry(number) is none }
+
+  PrivatePages {
+    slots: List.filled(capacity, Slot {}),
+    count: 0,
+    places: proof_only(SpecMap<Size, Size>()),
+  }
+}
+
+inline fn first_slot(number: Size, capacity: Size) -> Int {
+  Int((u64(number) *% golden_ratio) >> 32) & (capacity - 1)
 }
 
 // Returns the slot that has this page, or else the empty one where it belongs.
 inline fn PrivatePages.slot_of(self, number: Size) -> Size {
+  spec first = first_slot(number, @slots.size)
+
+  claim result < @slots.size
+  claim if @places.get(number) is some(at) { result == at } else { @slots[result].page is none }
+  claim every passed in 0..@slots.size {
+    if is_on_the_way(first, passed, result) { @slots[passed].page is not none }
+  }
+
   mask = @slots.size - 1
-  var at = Int((u64(number) *% golden_ratio) >> 32) & mask
-  while @slots[at].page is not none and @slots[at].number != number { at = (at + 1) & mask }
+  var at = first_slot(number, @slots.size)
+  while @slots[at].page is not none and @slots[at].number != number {
+    invariant 0 <= at < @slots.size and every passed in 0..@slots.size {
+      if is_on_the_way(first, passed, at) {
+        @slots[passed].page is not none and @slots[passed].number != number
+      }
+    }
+
+    prove (at + 1) & mask == if at == mask { 0 } else { at + 1 } by bits
+    at = (at + 1) & mask
+  }
+
   at
 }
 
@@ -32,32 +98,77 @@ internal inline fn PrivatePages.get(self, number: Size) -> edit Page? {
 }
 
 internal fn PrivatePages.numbers(self) -> List<Size> {
+  claim every number: Size { result.has(number) == (@entry(number) is not none) }
+
   @slots.filter_map(slot => if slot.page is none { none } else { slot.number })
 }
 
 internal fn PrivatePages.add(edit self, number: Size, take page: Box<Page>) {
+  claim @entry(number) == page.value and @count == old @count + 1
+  claim every other: Size { other == number or @entry(other) == (old self).entry(other) }
+
   if 2 * (@count + 1) > @slots.size { @grow() }
-  edit slot = @slots[@slot_of(number)]
-  if slot.page is not none { panic("a page is made private only once") }
-  slot = Slot { number, page }
+  @insert(number, page)
+}
+
+fn PrivatePages.insert(edit self, number: Size, take page: Box<Page>) {
+  claim @entry(number) == page.value and @count == old @count + 1
+  claim every other: Size { other == number or @entry(other) == (old self).entry(other) }
+
+  at = @slot_of(number)
+  if @slots[at].page is not none { panic("a page is made private only once") }
+  @slots[at] = Slot { number, page }
+  @places = proof_only(@places.with_entry(number, at))
   @count += 1
 }
 
 fn PrivatePages.grow(edit self) {
-  smaller = replace(edit @slots, List.filled(2 * @slots.size, Slot {}))
-  for slot in take smaller {
-    if slot.page is not none { @slots[@slot_of(slot.number)] = take slot }
+  claim @count == old @count and every number: Size { @entry(number) == (old self).entry(number) }
+
+  PrivatePages { slots, .. } = replace(edit self, PrivatePages.new(2 * @slots.size))
+  for at, slot in take slots {
+    invariant @count == in_use((old @slots)[..at])
+    invariant every number: Size {
+      @entry(number)
+        == if (old @places).get(number) is some(place) and place < at {
+          (old self).entry(number)
+        } else {
+          none
+        }
+    }
+
+    Slot { number, page } = take slot
+    if take page is some(present) { @insert(number, present) }
   }
 }
 
-// Removes all the pages, and returns them with their numbers, ready to be shared.
-internal fn PrivatePages.freeze_all(edit self) -> List<(Size, Frozen<Page>)> {
-  var frozen = List<(Size, Frozen<Page>)>()
+// Removes all the pages, and returns them by their numbers, ready to be shared.
+internal fn PrivatePages.freeze_all(edit self) -> Map<Size, Frozen<Page>> {
+  claim @count == 0 and every number: Size { @entry(number) is none }
+  claim result.size == old @count
+  claim every number: Size {
+    if result.get(number) is some(page) {
+      (old self).entry(number) == page.value
+    } else {
+      (old self).entry(number) is none
+    }
+  }
+
+  var frozen = Map<Size, Frozen<Page>>()
   if @count == 0 { return frozen }
 
   PrivatePages { slots, .. } = replace(edit self, PrivatePages.new())
-  for slot in take slots {
-    if slot.page is some(page) { frozen.push((slot.number, Frozen.of(page.value))) }
+  for at, slot in take slots {
+    invariant frozen.size == in_use((old @slots)[..at])
+    invariant every number: Size {
+      if frozen.get(number) is some(page) {
+        (old self).entry(number) == page.value and (old @places)[number] < at
+      } else {
+        not ((old @places).get(number) is some(place) and place < at)
+      }
+    }
+
+    if slot.page is some(page) { frozen[slot.number] = Frozen.of(page.value) }
   }
 
   frozen
