@@ -1,5 +1,5 @@
 // An address space of bytes, which is cheap to snapshot.
-import ./page { Page, page_size }
+import ./page { Page, bytes_of, page_size }
 import ./page_table { PageTable }
 import ./private_pages { PrivatePages }
 
@@ -10,12 +10,47 @@ const word_size = 8
 pub type Memory {
   pub readonly size: Size,
   internal readonly shared: PageTable,
-  private: PrivatePages,
+  internal readonly private: PrivatePages,
+}
+  // A store never reaches a shared page. So no snapshot sees it, and the next meeting finds it.
+  claim every pub method except [snapshot, take_private_pages, put_shared_page] {
+    identical(@shared, old @shared)
+  }
+  claim every pub method { @size == old @size }
+
+// What a process sees in this page.
+internal spec fn Memory.contents(self, number: Size) -> Page {
+  @private.entry(number) else bytes_of(@shared.entry(number))
+}
+
+internal spec fn Memory.byte_at(self, address: Size) -> u8 {
+  @contents(address / page_size)[address % page_size]
+}
+
+internal spec fn Memory.has_same_bytes(self, other: Memory) -> Bool {
+  @size == other.size and every number: Size { @contents(number) == other.contents(number) }
+}
+
+spec fn Memory.has_room(self, address: Int, count: Int) -> Bool { 0 <= address <= @size - count }
+
+// Whether this is `earlier`, but for a store to the `count` bytes at `start`. Only the pages that
+// have those bytes count as touched by it.
+spec fn Memory.is_kept_outside(self, earlier: Memory, start: Int, count: Int) -> Bool {
+  (every address: Size {
+    start <= address < start + count or @byte_at(address) == earlier.byte_at(address)
+  })
+    and every number: Size {
+      if @private.entry(number) is not none and earlier.private.entry(number) is none {
+        count > 0 and start / page_size <= number <= (start + count - 1) / page_size
+      }
+    }
 }
 
 // Two memories are equal if their bytes are, however they came to hold them.
 pub Memory is Equal {
   fn equals(self, other: Memory) -> Bool {
+    claim result == @has_same_bytes(other)
+
     @size == other.size and @agrees_with(other) and other.agrees_with(self)
   }
 }
@@ -32,21 +67,43 @@ pub BadAddress is Shown {
 
 // Makes a memory of `size` zero bytes. A page takes room only once it's written.
 pub fn Memory.new(size: Size) -> Memory {
+  claim result.size == size and every address: Size { result.byte_at(address) == 0 }
+
   Memory { size, shared: PageTable.new(size.ceil_div(page_size)), private: PrivatePages.new() }
 }
 
 // Returns a copy that shares every page with this memory, until one of the two writes to it.
 pub fn Memory.snapshot(edit self) -> Memory {
-  for number, page in take @private.freeze_all() { @shared.put(number, page) }
+  claim result.has_same_bytes(old self) and @has_same_bytes(old self)
+  claim result.private.count == 0 and @private.count == 0 and identical(result.shared, @shared)
+  claim if old @private.count == 0 { identical(@shared, old @shared) }
+
+  written = @private.freeze_all()
+  for number, page in written {
+    invariant every other: Size {
+      _rest.has(other) or bytes_of(@shared.entry(other)) == (old self).contents(other)
+    }
+
+    invariant if written.is_empty() { identical(@shared, old @shared) }
+
+    @shared.put(number, page)
+  }
+
   Memory { size: @size, shared: @shared, private: PrivatePages.new() }
 }
 
 pub fn Memory.load_byte(self, address: Int) -> u8 fails BadAddress {
+  claim if @has_room(address, 1) { succeeds and result == @byte_at(address) } else { fails }
+
   at = @check(address, 1)
   @page(at / page_size)[at % page_size]
 }
 
 pub fn Memory.store_byte(edit self, address: Int, value: u8) fails BadAddress {
+  claim fails == not @has_room(address, 1)
+  claim if fails { identical(self, old self) } else { @is_kept_outside(old self, address, 1) }
+  claim if succeeds { @byte_at(address) == value }
+
   at = @check(address, 1)
   @page_to_write(at / page_size)[at % page_size] = value
 }
@@ -54,6 +111,13 @@ pub fn Memory.store_byte(edit self, address: Int, value: u8) fails BadAddress {
 pub fn Memory.load_int(self, address: Int) -> Int fails BadAddress { Int.wrap(@load_word(address)) }
 
 pub fn Memory.store_int(edit self, address: Int, value: Int) fails BadAddress {
+  claim fails == not @has_room(address, word_size)
+  claim if fails {
+    identical(self, old self)
+  } else {
+    @is_kept_outside(old self, address, word_size)
+  }
+
   @store_word(address, u64.wrap(value))
 }
 
@@ -63,14 +127,29 @@ pub fn Memory.load_float(self, address: Int) -> F64 fails BadAddress {
 
 // Every NaN is stored as the same bytes, whichever processor made it.
 pub fn Memory.store_float(edit self, address: Int, value: F64) fails BadAddress {
+  claim fails == not @has_room(address, word_size)
+  claim if fails {
+    identical(self, old self)
+  } else {
+    @is_kept_outside(old self, address, word_size)
+  }
+
   @store_word(address, value.bits())
 }
 
 pub fn Memory.load_bytes(self, address: Int, count: Size) -> List<u8> fails BadAddress {
+  claim fails == not @has_room(address, count)
+  claim if succeeds {
+    result.size == count and every i in 0..count { result[i] == @byte_at(address + i) }
+  }
+
   start = @check(address, count)
   var bytes = List<u8>()
   bytes.reserve(count)
   while bytes.size < count {
+    invariant bytes.size <= count
+    invariant every i in 0..bytes.size { bytes[i] == @byte_at(start + i) }
+
     at = start + bytes.size
     bytes.extend(@page(at / page_size)[at % page_size..].first_items(count - bytes.size))
   }
@@ -79,9 +158,23 @@ pub fn Memory.load_bytes(self, address: Int, count: Size) -> List<u8> fails BadA
 }
 
 pub fn Memory.store_bytes(edit self, address: Int, bytes: [u8]) fails BadAddress {
+  claim fails == not @has_room(address, bytes.size)
+  claim if fails {
+    identical(self, old self)
+  } else {
+    @is_kept_outside(old self, address, bytes.size)
+  }
+
+  claim if succeeds {
+    every i in 0..bytes.size { @byte_at(address + i) == bytes[i] }
+  }
+
   start = @check(address, bytes.size)
   var done = 0
   while done < bytes.size {
+    invariant 0 <= done <= bytes.size and @is_kept_outside(old self, start, done)
+    invariant every i in 0..done { @byte_at(start + i) == bytes[i] }
+
     at = start + done
     offset = at % page_size
     part = bytes[done..].first_items(page_size - offset)
@@ -111,9 +204,18 @@ pub fn Memory.load_floats(self, address: Int, count: Size) -> List<F64> fails Ba
 }
 
 pub fn Memory.store_floats(edit self, address: Int, floats: [F64]) fails BadAddress {
+  claim fails == not @has_room(address, floats.size * word_size)
+  claim if fails {
+    identical(self, old self)
+  } else {
+    @is_kept_outside(old self, address, floats.size * word_size)
+  }
+
   start = @check(address, floats.size * word_size)
   var done = 0
   while done < floats.size {
+    invariant 0 <= done <= floats.size and @is_kept_outside(old self, start, done * word_size)
+
     at = start + done * word_size
     offset = at % page_size
     whole = min(floats.size - done, (page_size - offset) / word_size)
@@ -135,6 +237,7 @@ simd fn decode_floats(bytes: [u8], edit floats: [F64]) {
 
 simd fn encode_floats(floats: [F64], edit bytes: [u8]) {
   require floats.size * word_size <= bytes.size
+  claim every i in floats.size * word_size..bytes.size { bytes[i] == (old bytes)[i] }
 
   for i, value in floats { bytes.store_le64(i * word_size, value.bits()) }
 }
@@ -153,6 +256,12 @@ internal fn Memory.put_shared_page(edit self, number: Size, take page: Frozen<Pa
 
 // Whether `other` has the same bytes in each page that this memory has written.
 fn Memory.agrees_with(self, other: Memory) -> Bool {
+  claim result == every number: Size {
+    if @private.entry(number) is not none or @shared.entry(number) is not none {
+      @contents(number) == other.contents(number)
+    }
+  }
+
   (@shared.numbers() + @private.numbers()).all(number => @page(number) == other.page(number))
 }
 
@@ -164,6 +273,13 @@ inline fn Memory.load_word(self, address: Int) -> u64 fails BadAddress {
 }
 
 inline fn Memory.store_word(edit self, address: Int, word: u64) fails BadAddress {
+  claim fails == not @has_room(address, word_size)
+  claim if fails {
+    identical(self, old self)
+  } else {
+    @is_kept_outside(old self, address, word_size)
+  }
+
   at = @check(address, word_size)
   offset = at % page_size
   if offset > page_size - word_size { return @store_bytes(at, word.le_bytes()) }
@@ -178,6 +294,8 @@ inline fn Memory.check(self, address: Int, size: Int) -> Size fails BadAddress {
 }
 
 inline fn Memory.page(self, number: Size) -> read Page {
+  claim result == @contents(number)
+
   @private.get(number) else @shared.bytes(number)
 }
 
