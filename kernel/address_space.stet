@@ -55,12 +55,7 @@ internal fn AddressSpace.collect(edit self, child: Size, take changes: Changes) 
 internal fn AddressSpace.discard(edit self, child: Size) { @history.remove_child(child) }
 
 fn AddressSpace.merge(edit self, child: Size, changes: Changes) -> List<Collision> {
-  claim every rival: Size {
-    if (old self).history.competes(child, changes, rival) {
-      result.any(collision => collision.rival == rival)
-    }
-  }
-
+  claim (old @history).are_the_collisions(child, changes, result)
   claim if not result.is_empty() { identical(self, old self) }
 
   collisions = @history.collisions(child, changes)
