@@ -170,6 +170,31 @@ internal fn History.record(edit self, author: Size, page: Size, take change: Pag
   past.add(author, @last_child, change)
 }
 
+internal fn History.record_all(edit self, author: Size, changes: Changes) {
+  claim @last_child == old @last_child and identical(@uncollected, old @uncollected)
+  claim every child in @uncollected {
+    every write: Write {
+      @missed(child, write)
+        == ((old self).missed(child, write)
+          or (write.author == author and new_value(changes, write.address) == write.value))
+    }
+  }
+
+  for page, change in changes {
+    invariant every child in @uncollected {
+      every write: Write {
+        @missed(child, write)
+          == ((old self).missed(child, write)
+            or (not _rest.has(write.address / page_size)
+              and write.author == author
+              and new_value(changes, write.address) == write.value))
+      }
+    }
+
+    @record(author, page, change)
+  }
+}
+
 fn PageHistory.forget_before(edit self, oldest_child: Size) {
   claim every child: Size {
     every write: Write {
@@ -243,13 +268,6 @@ fn PageHistory.sum_up_from(self, start: Size) -> Summary {
   }
 
   summary
-}
-
-// Whether anyone has changed this page since the child took its snapshot.
-internal fn History.has_changed_since(self, child: Size, page: Size) -> Bool {
-  @pages.get(page) is some(past)
-    and past.entries.last() is some(newest)
-    and newest.last_child >= child
 }
 
 // Returns one collision for each author that the child competes with, in the order of their

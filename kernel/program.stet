@@ -45,7 +45,7 @@ pub fn Process.load_byte(self, address: Int) -> u8 fails BadAddress {
 }
 
 pub fn Process.store_byte(edit self, address: Int, value: u8) fails BadAddress {
-  @space.memory.store_byte(address, value)
+  @space.store_byte(address, value)
 }
 
 pub fn Process.load_int(self, address: Int) -> Int fails BadAddress {
@@ -53,7 +53,7 @@ pub fn Process.load_int(self, address: Int) -> Int fails BadAddress {
 }
 
 pub fn Process.store_int(edit self, address: Int, value: Int) fails BadAddress {
-  @space.memory.store_int(address, value)
+  @space.store_int(address, value)
 }
 
 pub fn Process.load_float(self, address: Int) -> F64 fails BadAddress {
@@ -61,7 +61,7 @@ pub fn Process.load_float(self, address: Int) -> F64 fails BadAddress {
 }
 
 pub fn Process.store_float(edit self, address: Int, value: F64) fails BadAddress {
-  @space.memory.store_float(address, value)
+  @space.store_float(address, value)
 }
 
 pub fn Process.load_bytes(self, address: Int, count: Size) -> List<u8> fails BadAddress {
@@ -69,7 +69,7 @@ pub fn Process.load_bytes(self, address: Int, count: Size) -> List<u8> fails Bad
 }
 
 pub fn Process.store_bytes(edit self, address: Int, bytes: [u8]) fails BadAddress {
-  @space.memory.store_bytes(address, bytes)
+  @space.store_bytes(address, bytes)
 }
 
 pub fn Process.load_floats(self, address: Int, count: Size) -> List<F64> fails BadAddress {
@@ -77,7 +77,7 @@ pub fn Process.load_floats(self, address: Int, count: Size) -> List<F64> fails B
 }
 
 pub fn Process.store_floats(edit self, address: Int, floats: [F64]) fails BadAddress {
-  @space.memory.store_floats(address, floats)
+  @space.store_floats(address, floats)
 }
 
 internal fn Process.new(take id: Pid, take space: AddressSpace) -> Process {
