@@ -5,6 +5,7 @@ import ./fault { Fault }
 import ./memory { Memory }
 import ./pid { Pid }
 import ./program { Process, Program }
+import ./runner { Runner }
 import ./schedule { ReadyQueue, Schedule, Turn }
 import ./task { Report, Task }
 
@@ -22,18 +23,21 @@ pub Stopped is Shown {
 // Keys are handed out as processes start, so they depend on the schedule, and no program sees one.
 const first_key = 0
 
-type Entry<P: Program> { parent_key: Int?, task: Box<Task<P>> }
+type Entry<P: Program> { parent_key: Int?, runner: Box<Runner<P>> }
 
 // `entries` has each process that hasn't ended, except while it's on a core. The first process
 // stays there after it ends.
 type Scheduler<P: Program> { entries: Map<Int, Entry<P>>, ready: ReadyQueue, next_key: Int }
 
-// One process's turn. If a child ends, its entry gives way to a report and its parent's key.
+// A child's report, on its way to its parent.
+type Letter { parent_key: Int, report: Report }
+
+// One process's turn. If a child ends, its entry gives way to a letter.
 type Core<P: Program> {
   turn: Turn,
   entry: Entry<P>?,
   started: List<Task<P>> = [],
-  report: (Int, Report)? = none,
+  letter: Letter? = none,
 }
 
 pub fn run<P: Program>(take program: P, take memory: Memory, schedule: Schedule) -> Outcome
@@ -44,7 +48,8 @@ pub fn run<P: Program>(take program: P, take memory: Memory, schedule: Schedule)
     next_key: first_key,
   }
 
-  scheduler.admit(none, Task.new(program, Process.new(Pid.first(), AddressSpace.new(memory))))
+  task = Task.new(program, Process.new(Pid.first(), AddressSpace.new(memory)))
+  scheduler.admit(none, task)
 
   // A process whose parent has failed still runs to its end. If it were killed, the schedule would
   // decide whether it got as far as a panic.
@@ -52,8 +57,9 @@ pub fn run<P: Program>(take program: P, take memory: Memory, schedule: Schedule)
   while not scheduler.ready.is_empty() { turns += scheduler.run_round() }
 
   first = scheduler.entries.swap_remove(first_key) else panic("the first process is never removed")
-  :ended(ending) = first.task.state else panic("a process waits only for a child that can go on")
-  process = first.task.process
+  :ended(ending) =
+    first.runner.task.state else panic("a process waits only for a child that can go on")
+  process = first.runner.task.process
   if ending is some(fault) {
     fail Stopped { fault, memory: process.space.memory, output: process.output }
   }
@@ -62,7 +68,7 @@ pub fn run<P: Program>(take program: P, take memory: Memory, schedule: Schedule)
 }
 
 fn Scheduler.admit(edit self, parent_key: Int?, take task: Task<P>) {
-  @entries[@next_key] = Entry { parent_key, task: Box.of(task) }
+  @entries[@next_key] = Entry { parent_key, runner: Box.of(Runner.new(task)) }
   @ready.add(@next_key)
   @next_key += 1
 }
@@ -79,13 +85,13 @@ fn Scheduler.run_round(edit self) -> Size {
   // A parent may have run in the same round as its child, so all go back before any report is sent.
   for edit core in cores {
     entry = core.entry.take() else continue
-    if entry.task.can_run() { @ready.add(core.turn.key) }
+    if entry.runner.can_run() { @ready.add(core.turn.key) }
     @entries[core.turn.key] = entry
   }
 
   for edit core in cores {
     for child in take replace(edit core.started, []) { @admit(core.turn.key, child) }
-    if core.report.take() is some((parent_key, report)) { @deliver(parent_key, report) }
+    if core.letter.take() is some(letter) { @deliver(letter) }
   }
 
   cores.size
@@ -93,18 +99,20 @@ fn Scheduler.run_round(edit self) -> Size {
 
 fn Core.run(edit self) {
   var entry = @entry.take() else panic("a process that's ready has an entry")
-  entry.task.run(@turn.steps, edit @started)
-  if entry.task.state is :ended(_) and entry.parent_key is some(parent_key) {
-    @report = (parent_key, (take entry.task.value).into_report())
+  entry.runner.run(@turn.steps, edit @started)
+  if entry.runner.task.state is :ended(_) and entry.parent_key is some(parent_key) {
+    @letter = Letter { parent_key, report: (take entry.runner.value).into_report() }
   } else {
     @entry = entry
   }
 }
 
-fn Scheduler.deliver(edit self, parent_key: Int, take report: Report) {
+fn Scheduler.deliver(edit self, take letter: Letter) {
+  Letter { parent_key, report } = take letter
+
   // A parent that's gone has failed, and will collect nobody.
   edit parent = @entries.get(parent_key) else return
-  could_run = parent.task.can_run()
-  parent.task.receive(report)
-  if parent.task.can_run() and not could_run { @ready.add(parent_key) }
+  could_run = parent.runner.can_run()
+  parent.runner.receive(report)
+  if parent.runner.can_run() and not could_run { @ready.add(parent_key) }
 }

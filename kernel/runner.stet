@@ -1,0 +1,45 @@
+// Runs a task for a turn at a time, and holds its children's reports until it asks for them.
+//
+// This is all of a process that the schedule can affect: where its turns end, and when a report
+// arrives. The task sees neither.
+import ./program { Program }
+import ./task { Report, Task }
+
+// `reports` has the children that have ended but haven't been collected.
+internal type Runner<P: Program> {
+  internal readonly task: Task<P>,
+  internal readonly reports: Map<Size, Report>,
+}
+
+internal fn Runner.new(take task: Task<P>) -> Runner<P> { Runner { task, reports: Map() } }
+
+internal fn Runner.can_run(self) -> Bool {
+  match @task.state {
+    :running => true
+    :collecting(child) => @reports.has(child)
+    :ended(_) => false
+  }
+}
+
+internal fn Runner.receive(edit self, take report: Report) { @reports[report.id.number()] = report }
+
+// Runs until the task has taken `steps` steps, ends or has to wait. The children that it starts are
+// added to `started`.
+internal fn Runner.run(edit self, steps: Size, edit started: List<Task<P>>) {
+  for _ in 0..steps {
+    if not @can_run() { return }
+    if @advance() is some(child) { started.push(child) }
+  }
+}
+
+// Takes the next step, after collecting the child that the task was waiting for. Returns the child
+// that it started, if any.
+internal fn Runner.advance(edit self) -> Task<P>? {
+  if @task.state is :collecting(child) and @reports.swap_remove(child) is some(report) {
+    @task.collect(report)
+  }
+
+  if @task.state is :running { @task.step() } else { none }
+}
+
+internal fn Runner.into_report(take self) -> Report { (take @task).into_report() }
