@@ -20,6 +20,11 @@ internal type AddressSpace {
   }
   claim every method { identical(@origin, old @origin) }
 
+  // Between meetings, nothing changes what a child missed.
+  claim every pub method except [fork, collect, discard] {
+    identical(@history, old @history) and identical(@memory.shared, old @memory.shared)
+  }
+
 // A byte of the snapshot that the process started with.
 internal spec fn AddressSpace.original_byte(self, address: Size) -> u8 {
   bytes_of(@origin.entry(address / page_size))[address % page_size]

@@ -15,11 +15,22 @@ pub Pid is Shown {
   fn text(self) -> Text { @path().map(number => "{number}").join(".") }
 }
 
+internal spec fn Pid.is_child_of(self, parent: Pid) -> Bool {
+  identical(@lineage.parent, some(parent.lineage))
+}
+
+// Whether this is the parent's child with that number.
+internal spec fn Pid.is_child(self, parent: Pid, number: Size) -> Bool {
+  @is_child_of(parent) and @lineage.number == number
+}
+
 internal fn Pid.first() -> Pid {
   Pid { lineage: Frozen.of(Lineage { number: 1, parent: none }) }
 }
 
 internal fn Pid.child(self, number: Size) -> Pid {
+  claim result.is_child(self, number) and result.number() == number
+
   Pid { lineage: Frozen.of(Lineage { number, parent: @lineage }) }
 }
 

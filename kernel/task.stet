@@ -2,19 +2,23 @@
 //
 // A task reads nothing but its own fields, and the only thing that it's given from outside is the
 // report of the child that it asked for.
+import ./address_space { AddressSpace }
 import ./fault { Clash, Fault, GaveUp, Problem }
-import ./history { Changes, Collision, the_parent }
+import ./history { Changes, Collision, Write, new_value, the_parent }
 import ./memory { BadAddress }
 import ./pid { Pid }
 import ./program { Process, Program }
 
 internal type State = running | collecting(Size) | ended(Fault?)
 
+// `id` is the process's too. This one is never lent to the program, so a proof can rely on it.
 internal type Task<P: Program> {
+  internal readonly id: Pid,
   program: P,
   internal readonly process: Process,
   internal readonly state: State,
 }
+  claim every method { identical(@id, old @id) }
 
 // What a child leaves for its parent.
 internal type Report { internal readonly id: Pid, output: Text, result: Result }
@@ -22,13 +26,21 @@ internal type Report { internal readonly id: Pid, output: Text, result: Result }
 type Result = returned(Changes) | failed(Fault)
 
 internal fn Task.new(take program: P, take process: Process) -> Task<P> {
-  Task { program, process, state: :running }
+  Task { id: process.id, program, process, state: :running }
 }
 
 internal fn Task.into_report(take self) -> Report {
+  claim identical(result.id, @id) and result.output == @process.output
+  claim match result.result {
+    :returned(changes) => @state is :ended(none) and every address: Size {
+      new_value(changes, address) == @process.space.changed_byte(address)
+    }
+    :failed(fault) => identical(@state, :ended(fault))
+  }
+
   :ended(fault) = @state else panic("only a task that has ended has a report")
   Report {
-    id: @process.id,
+    id: @id,
     output: take @process.output,
     result: if fault is some(reason) {
       :failed(reason)
@@ -40,6 +52,8 @@ internal fn Task.into_report(take self) -> Report {
 
 // Takes one step of the program. Returns the child that it started, if any.
 internal fn Task.step(edit self) -> Task<P>? {
+  claim if result is some(child) { child.id.is_child_of(@id) }
+
   call = @program.step(edit @process) catch e {
     @end_with(match e {
       BadAddress(access) => :bad_address(access)
@@ -51,10 +65,7 @@ internal fn Task.step(edit self) -> Task<P>? {
 
   match take call {
     :keep_running => {}
-    :start(program) => {
-      (number, space) = @process.space.fork()
-      return Task.new(program, Process.new(@process.id.child(number), space))
-    }
+    :start(program) => return @start(program)
     :collect(child) => if @process.space.history.is_uncollected(child) {
       @state = :collecting(child)
     } else {
@@ -71,33 +82,110 @@ internal fn Task.step(edit self) -> Task<P>? {
   none
 }
 
+fn Task.start(edit self, take program: P) -> Task<P> {
+  spec number = old @process.space.history.last_child + 1
+
+  claim result.process.id.is_child(@id, number) and identical(result.id, result.process.id)
+  claim @process.space.history.last_child == number
+  claim result.process.space.memory.has_same_bytes(old @process.space.memory)
+  claim result.process.output.is_empty() and @process.output == old @process.output
+
+  (child, space) = @process.space.fork()
+  Task.new(program, Process.new(@id.child(child), space))
+}
+
 // Takes in the report of the child that the task was waiting for.
 internal fn Task.collect(edit self, take report: Report) {
+  spec space = old @process.space
+
+  claim @process.output == old @process.output + report.output
+  claim if report.result is :returned(changes) and not report.is_refused_by(space) {
+    @process.space.has_merged(space.memory, changes) and @state is :running
+  } else {
+    @process.space.memory.has_same_bytes(space.memory)
+  }
+
+  claim @state is :running
+    or (@state is :ended(some(fault)) and report.is_described_by(fault, @id, space))
+
+  @state = :running
+  fault = @take_in(report) else return
+  if not @program.recover(fault) { @state = :ended(fault) }
+}
+
+// Returns the fault that kept the child from being merged, if any.
+fn Task.take_in(edit self, take report: Report) -> Fault? {
+  spec space = old @process.space
+
+  claim @process.output == old @process.output + report.output
+  claim (result is not none) == report.is_refused_by(space)
+  claim if result is some(fault) {
+    report.is_described_by(fault, @id, space) and @process.space.memory.has_same_bytes(space.memory)
+  } else {
+    report.result is :returned(changes) and @process.space.has_merged(space.memory, changes)
+  }
+
   Report { id, output, result } = take report
   child = id.number()
   @process.output.add(output)
-  @state = :running
   match take result {
     :returned(changes) => {
+      spec offered = changes
       collisions = @process.space.collect(child, changes)
-      if not collisions.is_empty() { @recover_from(conflict(@process.id, child, collisions)) }
+      if collisions.is_empty() { return none }
+
+      prove space.competes(child, offered, collisions[0].rival_write())
+      conflict(@id, child, collisions)
     }
     :failed(fault) => {
       @process.space.discard(child)
-      @recover_from(fault)
+      fault
     }
   }
 }
 
-fn Task.recover_from(edit self, take fault: Fault) {
-  if not @program.recover(fault) { @state = :ended(fault) }
+// Whether the child failed, or has a rival.
+spec fn Report.is_refused_by(self, parent: AddressSpace) -> Bool {
+  match @result {
+    :returned(changes) => any write: Write { parent.competes(@id.number(), changes, write) }
+    :failed(_) => true
+  }
+}
+
+// Whether this is the child's own fault, or else a conflict that names it and each of its rivals.
+spec fn Report.is_described_by(self, fault: Fault, parent: Pid, space: AddressSpace) -> Bool {
+  child = @id.number()
+  match @result {
+    :returned(changes) => fault.process.is_child(parent, child)
+      and fault.problem is :conflict(clashes)
+      and every write: Write {
+        if space.competes(child, changes, write) {
+          any clash in clashes { is_author(clash.rival, parent, write.author) }
+        }
+      }
+    :failed(own) => identical(fault, own)
+  }
+}
+
+spec fn is_author(id: Pid, parent: Pid, author: Size) -> Bool {
+  if author == the_parent { identical(id, parent) } else { id.is_child(parent, author) }
 }
 
 fn Task.end_with(edit self, take problem: Problem) {
-  @state = :ended(Fault { process: @process.id, problem })
+  @state = :ended(Fault { process: @id, problem })
 }
 
 fn conflict(parent: Pid, child: Size, collisions: [Collision]) -> Fault {
+  claim result.process.is_child(parent, child)
+  claim result.problem is :conflict(clashes)
+    and clashes.size == collisions.size
+    and every i, found in collisions {
+      is_author(clashes[i].rival, parent, found.rival)
+        and clashes[i].address == found.address
+        and clashes[i].value == found.value
+        and clashes[i].rival_value == found.rival_value
+    }
+
   clashes = collisions.map(Collision { rival, address, value, rival_value } => {
     Clash {
       rival: if rival == the_parent { parent } else { parent.child(rival) },
