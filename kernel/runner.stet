@@ -10,6 +10,11 @@ internal type Runner<P: Program> {
   internal readonly task: Task<P>,
   internal readonly reports: Map<Size, Report>,
 }
+  claim every child, report in @reports { report.id.is_child(@task.id, child) }
+  claim every method { identical(@task.id, old @task.id) }
+
+  // Only its own steps and collects change a task. A report that arrives doesn't.
+  claim every method except [run, advance] { identical(@task, old @task) }
 
 internal fn Runner.new(take task: Task<P>) -> Runner<P> { Runner { task, reports: Map() } }
 
@@ -21,11 +26,23 @@ internal fn Runner.can_run(self) -> Bool {
   }
 }
 
-internal fn Runner.receive(edit self, take report: Report) { @reports[report.id.number()] = report }
+internal fn Runner.receive(edit self, take report: Report) {
+  proved require report.id.is_child_of(@task.id)
+
+  @reports[report.id.number()] = report
+}
 
 // Runs until the task has taken `steps` steps, ends or has to wait. The children that it starts are
 // added to `started`.
 internal fn Runner.run(edit self, steps: Size, edit started: List<Task<P>>) {
+  claim started.size >= old started.size and every i, child in started {
+    if i < old started.size {
+      identical(child, (old started)[i])
+    } else {
+      child.id.is_child_of(@task.id)
+    }
+  }
+
   for _ in 0..steps {
     if not @can_run() { return }
     if @advance() is some(child) { started.push(child) }
@@ -35,6 +52,8 @@ internal fn Runner.run(edit self, steps: Size, edit started: List<Task<P>>) {
 // Takes the next step, after collecting the child that the task was waiting for. Returns the child
 // that it started, if any.
 internal fn Runner.advance(edit self) -> Task<P>? {
+  claim if result is some(child) { child.id.is_child_of(@task.id) }
+
   if @task.state is :collecting(child) and @reports.swap_remove(child) is some(report) {
     @task.collect(report)
   }

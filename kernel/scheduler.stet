@@ -26,8 +26,14 @@ const first_key = 0
 type Entry<P: Program> { parent_key: Int?, runner: Box<Runner<P>> }
 
 // `entries` has each process that hasn't ended, except while it's on a core. The first process
-// stays there after it ends.
-type Scheduler<P: Program> { entries: Map<Int, Entry<P>>, ready: ReadyQueue, next_key: Int }
+// stays there after it ends. `ids` has the number of the process that each key was given to.
+type Scheduler<P: Program> {
+  entries: Map<Int, Entry<P>>,
+  ready: ReadyQueue,
+  next_key: Int,
+  ids: ProofOnly<List<Pid>> = proof_only([]),
+}
+  claim @ids.size == @next_key and every key, entry in @entries { entry.belongs_at(key, @ids) }
 
 // A child's report, on its way to its parent.
 type Letter { parent_key: Int, report: Report }
@@ -38,6 +44,24 @@ type Core<P: Program> {
   entry: Entry<P>?,
   started: List<Task<P>> = [],
   letter: Letter? = none,
+}
+
+// Whether the keys really are this process's and its parent's.
+spec fn Entry.belongs_at(self, key: Int, ids: [Pid]) -> Bool {
+  id = @runner.task.id
+  0 <= key < ids.size
+    and identical(ids[key], id)
+    and if @parent_key is some(parent) { is_parent(parent, id, ids) }
+}
+
+spec fn is_parent(key: Int, child: Pid, ids: [Pid]) -> Bool {
+  0 <= key < ids.size and child.is_child_of(ids[key])
+}
+
+spec fn Core.has_right_keys(self, ids: [Pid]) -> Bool {
+  (if @entry is some(entry) { entry.belongs_at(@turn.key, ids) })
+    and (if @letter is some(letter) { is_parent(letter.parent_key, letter.report.id, ids) })
+    and every child in @started { is_parent(@turn.key, child.id, ids) }
 }
 
 pub fn run<P: Program>(take program: P, take memory: Memory, schedule: Schedule) -> Outcome
@@ -68,6 +92,10 @@ pub fn run<P: Program>(take program: P, take memory: Memory, schedule: Schedule)
 }
 
 fn Scheduler.admit(edit self, parent_key: Int?, take task: Task<P>) {
+  proved require if parent_key is some(parent) { is_parent(parent, task.id, @ids) }
+  claim identical(@ids, old @ids + [task.id])
+
+  @ids = proof_only(@ids + [task.id])
   @entries[@next_key] = Entry { parent_key, runner: Box.of(Runner.new(task)) }
   @ready.add(@next_key)
   @next_key += 1
@@ -77,19 +105,26 @@ fn Scheduler.admit(edit self, parent_key: Int?, take task: Task<P>) {
 fn Scheduler.run_round(edit self) -> Size {
   var cores = List<Core<P>>()
   for turn in @ready.next_round() {
+    invariant every core in cores { core.has_right_keys(@ids) }
+
     cores.push(Core { turn, entry: @entries.swap_remove(turn.key) })
   }
 
   cores.parallel_each((_, edit core) => core.run())
+  prove every core in cores { core.has_right_keys(@ids) }
 
   // A parent may have run in the same round as its child, so all go back before any report is sent.
   for edit core in cores {
+    invariant every other in cores { other.has_right_keys(@ids) }
+
     entry = core.entry.take() else continue
     if entry.runner.can_run() { @ready.add(core.turn.key) }
     @entries[core.turn.key] = entry
   }
 
   for edit core in cores {
+    invariant every other in cores { other.has_right_keys(@ids) }
+
     for child in take replace(edit core.started, []) { @admit(core.turn.key, child) }
     if core.letter.take() is some(letter) { @deliver(letter) }
   }
@@ -98,6 +133,10 @@ fn Scheduler.run_round(edit self) -> Size {
 }
 
 fn Core.run(edit self) {
+  claim every ids: List<Pid> {
+    if (old self).has_right_keys(ids) { @has_right_keys(ids) }
+  }
+
   var entry = @entry.take() else panic("a process that's ready has an entry")
   entry.runner.run(@turn.steps, edit @started)
   if entry.runner.task.state is :ended(_) and entry.parent_key is some(parent_key) {
@@ -108,6 +147,9 @@ fn Core.run(edit self) {
 }
 
 fn Scheduler.deliver(edit self, take letter: Letter) {
+  proved require is_parent(letter.parent_key, letter.report.id, @ids)
+  claim identical(@ids, old @ids)
+
   Letter { parent_key, report } = take letter
 
   // A parent that's gone has failed, and will collect nobody.

@@ -52,6 +52,7 @@ internal fn Task.into_report(take self) -> Report {
 
 // Takes one step of the program. Returns the child that it started, if any.
 internal fn Task.step(edit self) -> Task<P>? {
+  proved require @state is :running
   claim if result is some(child) { child.id.is_child_of(@id) }
 
   call = @program.step(edit @process) catch e {
@@ -98,6 +99,7 @@ fn Task.start(edit self, take program: P) -> Task<P> {
 internal fn Task.collect(edit self, take report: Report) {
   spec space = old @process.space
 
+  proved require @state is :collecting(child) and report.id.is_child(@id, child)
   claim @process.output == old @process.output + report.output
   claim if report.result is :returned(changes) and not report.is_refused_by(space) {
     @process.space.has_merged(space.memory, changes) and @state is :running
