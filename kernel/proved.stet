@@ -1,6 +1,9 @@
 // Laws about several calls. This file is only here for its proofs, and nothing imports it.
 import ./address_space { AddressSpace }
 import ./history { Changes, Collision, Write }
+import ./program { Program }
+import ./runner { Runner }
+import ./task { Task }
 
 // What a parent can do between collecting one child and another.
 internal type Act = store(Int, List<u8>) | start | collect(Size, Changes) | discard(Size)
@@ -44,4 +47,62 @@ internal fn collect_two(
   }
 
   parent.collect(second, second_space.into_changes())
+}
+
+// What a schedule can do to one process: deliver a child's report, or let it take a step.
+internal type Event = report_arrives(Size) | step
+
+// However late its children's reports arrive, and in whatever order, a task takes the same steps
+// and starts the same children as a twin that had every report from the beginning.
+internal fn run_beside_twin<P: Program>(
+  edit runner: Runner<P>,
+  edit twin: Runner<P>,
+  events: [Event],
+) -> (List<Task<P>>, List<Task<P>>) {
+  proved require identical(runner.task, twin.task) and runner.reports.is_empty()
+  claim identical(runner.task, twin.task) and identical(result.0, result.1)
+
+  var started = List<Task<P>>(), twins_started = List<Task<P>>()
+  for event in events {
+    invariant identical(runner.task, twin.task) and identical(started, twins_started)
+    invariant every child, report in runner.reports {
+      identical(twin.reports.get(child), some(report))
+    }
+
+    match event {
+      :report_arrives(child) => if twin.reports.get(child) is some(report) {
+        runner.receive(copy report)
+      }
+      :step => if runner.can_run() {
+        if runner.advance() is some(child) { started.push(child) }
+        if twin.advance() is some(child) { twins_started.push(child) }
+      }
+    }
+  }
+
+  (started, twins_started)
+}
+
+// A task that's preempted after every step ends up just as a twin that has one long turn.
+internal fn preempt_beside_twin<P: Program>(
+  edit runner: Runner<P>,
+  edit twin: Runner<P>,
+  steps: Size,
+) -> (List<Task<P>>, List<Task<P>>) {
+  proved require identical(runner, twin)
+  claim identical(runner, twin) and identical(result.0, result.1)
+
+  var started = List<Task<P>>(), twins_started = List<Task<P>>()
+  spec start = twin
+  spec nobody = twins_started
+  twin.run(steps, edit twins_started)
+  for done in 0..steps {
+    invariant identical(runner, Runner.run<P>.given(start, steps, nobody).after(done).self)
+    invariant identical(started, Runner.run<P>.given(start, steps, nobody).after(done).started)
+
+    if not runner.can_run() { break }
+    runner.run(1, edit started)
+  }
+
+  (started, twins_started)
 }
