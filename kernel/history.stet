@@ -254,7 +254,6 @@ fn PageHistory.sum_up_from(self, start: Size) -> Summary {
 
   var summary = Summary.new(), end = @entries.size
   while end > start {
-    invariant end <= @entries.size
     invariant every i in start..@entries.size { i < end or summary.covers(@entries[i].change) }
 
     entry = @entries[end - 1]
@@ -327,7 +326,6 @@ fn PageHistory.add_collisions(
 
   var end = @entries.size
   while end > 0 and @entries[end - 1].last_child >= child {
-    invariant end <= @entries.size
     invariant is_by_rival(lowest) and @only_adds_real_ones(child, page, change, old lowest, lowest)
     invariant every i in 0..@entries.size {
       every write: Write {

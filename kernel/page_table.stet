@@ -65,8 +65,6 @@ internal fn PageTable.numbers(self) -> List<Size> {
 
   var numbers = List<Size>()
   for high, entry in @directories {
-    invariant @lists_below(numbers, high * pages_per_directory)
-
     directory = entry else continue
     for middle, slot in directory {
       invariant @lists_below(numbers, (high * fanout + middle) * fanout)

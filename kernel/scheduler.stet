@@ -105,8 +105,6 @@ fn Scheduler.admit(edit self, parent_key: Int?, take task: Task<P>) {
 fn Scheduler.run_round(edit self) -> Size {
   var cores = List<Core<P>>()
   for turn in @ready.next_round() {
-    invariant every core in cores { core.has_right_keys(@ids) }
-
     cores.push(Core { turn, entry: @entries.swap_remove(turn.key) })
   }
 
@@ -115,8 +113,6 @@ fn Scheduler.run_round(edit self) -> Size {
 
   // A parent may have run in the same round as its child, so all go back before any report is sent.
   for edit core in cores {
-    invariant every other in cores { other.has_right_keys(@ids) }
-
     entry = core.entry.take() else continue
     if entry.runner.can_run() { @ready.add(core.turn.key) }
     @entries[core.turn.key] = entry
