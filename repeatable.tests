@@ -116,3 +116,15 @@ test "a process reads its inputs and writes every kind of value" {
   expect outcome.memory.load_int(8) == 141 and outcome.memory.load_byte(40) == 141
   expect outcome.output == "[0.5, 0.5, 2]\n"
 }
+
+test "a child whose parent has faulted still runs to its end" {
+  turns = [0, 20].map(steps => {
+    orphan = List.filled(steps, Op.print(0))
+    script = Script.new([:survive, :start([:start(orphan), :give_up]), :collect(1)])
+    outcome = run(script, Memory.new(1), Schedule { cores: 1, quantum: 1, order: :oldest_first })
+    expect outcome.output == "process 1.1 gave up: as scripted\n"
+    outcome.turns
+  })
+
+  expect turns[1] == turns[0] + 20
+}
