@@ -298,7 +298,22 @@ fn AddressSpace.record_own_writes(edit self) {
       }
     }
 
+    // These only make the proof quicker, which matters as each importer proves it again.
+    prove page.value == (old @memory).contents(number)
+    prove bytes_of(@memory.shared.entry(number)) == bytes_of((old @memory).shared.entry(number))
+
     change = PageChange.between(@memory.shared.get(number), page) else continue
+    prove every child: Size {
+      every write: Write {
+        if write.address / page_size == number {
+          (old self).missed(child, write)
+            == ((old @history).missed(child, write)
+              or (write.author == the_parent
+                and change.new_value(write.address % page_size) == write.value))
+        }
+      }
+    }
+
     @history.record(the_parent, number, change)
     @put_page(number, page)
   }
