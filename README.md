@@ -86,41 +86,79 @@ bytes of one number, that's no conflict, and the result is a mix of the two.
 
 ## Costs
 A snapshot takes constant time. A process copies a page of 4 KiB when it first writes to it, and only
-those pages are compared. A parent keeps each changed page for as long as a child that hasn't seen it
-is uncollected. Changes and output are passed up once for each generation.
+those pages are compared. A parent keeps each changed page at least as long as a child that hasn't
+seen it is uncollected, and drops them all once it has collected every child. Changes and output are
+passed up once for each generation.
 
 bench/main.stet gave these times, on a Xeon.
 
 | Work | 1 core | 4 cores |
 |-|-:|-:|
-| 64 children that only compute | 4.4 s | 1.1 s |
-| 64 children rewrite 256 MiB 4 times, by `load_floats` and `store_floats` | 0.8 s | 0.4 s |
-| The same, by `load_float` and `store_float` | 2.4 s | 0.9 s |
-| 100,000 children store a number each | 0.4 s | 0.2 s |
-| 16,384 children write all over a memory of 1 TiB | 0.04 s | 0.04 s |
-| A binary tree of 524,287 processes | 0.8 s | 0.7 s |
+| 64 children that only compute | 4.1 s | 1.0 s |
+| 64 children rewrite 256 MiB 4 times, by `load_floats` and `store_floats` | 1.3 s | 0.6 s |
+| The same, by `load_float` and `store_float` | 3.6 s | 1.2 s |
+| 100,000 children store a number each | 0.5 s | 0.3 s |
+| The same, where each inherits 256 MiB of written pages | 0.6 s | 0.5 s |
+| 100,000 children overwrite a byte that an older, uncollected one hasn't seen | 1.0 s | 0.9 s |
+| 16,384 children write all over a memory of 1 TiB | 0.06 s | 0.05 s |
+| A binary tree of 524,287 processes | 1.2 s | 1.0 s |
+
+Two costs can grow faster than you'd expect.
+- **Conflicts.** Collecting a child looks at each earlier change that it clashes with. So if a parent
+  rewrites a byte before each of n starts, every child conflicts with it there, and it recovers each
+  time, the cost is quadratic: 7 s for n = 20,000.
+- **A huge memory.** The top of the page table has an entry for each 16 MiB. It's copied when a parent
+  writes or merges a page after starting a child, which takes 0.3 ms for a memory of 1 TiB.
 
 ## What's proved, and what's tested
-Proved:
-- A merge that finds a conflict changes nothing. Just before it, the parent's own latest writes are
-  filed away for comparison, and it's only tested that this keeps their bytes.
-- If the parent's record of changes has one that a child didn't see, and the two changed a byte to
-  different values, the merge is refused and lists that change's author. It's only tested that every
-  change gets into the record and stays as long as it's needed, and that the `Fault` gives each
-  author's process number.
-- Comparing two changes to a page finds the first byte that they changed to different values, and
-  finds nothing if there is none.
-- Applying a change to a page writes every byte that changed, and no other. Choosing the pages, and
-  taking over a whole one that nobody else changed, are only tested.
+The proofs hold for any Program, and are about calls that return. They don't rule out a panic or a
+hang. The laws about several calls are in kernel/proved.stet.
 
-The compiler refuses a step that uses a clock, a file or any other port.
+**The same result under every schedule.** These parts are proved:
+- A process that's preempted after every step ends up just as one that has a single long turn.
+- However late its children end, and in whatever order, a process goes through the same states and
+  starts the same children as one whose children's results were all there from the beginning.
+- Under any schedule, a process takes a step only when it isn't waiting or ended, and what it
+  collects is the result of the very child that it named.
 
-Only tested:
-- That memory, output and faults are the same under every schedule. Random families of processes are
-  compared with a plain kernel that has no pages and no scheduler (tests/), and larger ones are run
-  on real threads (test/).
-- That a child with no rival is merged, and not refused.
-- That snapshots are private, that numbers and output follow the family tree, and that only touched
-  pages are compared.
+That these add up to the same memory, output and fault for a whole family is only tested, as is that
+every process that can go on gets a turn. Random families are compared with a plain kernel that has no
+pages and no scheduler (tests/), and larger ones are run on real threads (test/). The compiler refuses
+a step that uses a clock, a file or any other port, and test/misuse.sh checks that it does.
 
-Addresses and children's numbers are checked at run time.
+**Conflicts.** Proved:
+- If two uncollected children changed a byte to different values, collecting the second is refused
+  and lists the first. That holds whether or not the first was merged, and whatever their parent
+  stores, starts or collects in between.
+- A child that returned is refused exactly when it changed a byte that its parent or a sibling has
+  changed to another value since it started. So a child with no rival is always merged.
+- The `Fault` has the process numbers of the child and of every rival.
+
+It's only tested that the fault then goes to `recover` or ends the parent, that each rival is listed
+once and in order, and what the message says.
+
+**Memory.** Proved:
+- Collecting a child that conflicts or faulted leaves every byte of its parent as it was.
+- Collecting any other brings in each byte that differs from the child's snapshot, and changes no
+  other byte.
+- A child starts with exactly its parent's bytes, and a store never reaches a page that's shared.
+- A store to a `Memory` changes only its own bytes. It fails, and changes nothing, exactly when some
+  of those are outside the memory. Bytes load as they were stored.
+- Two memories are `==` exactly when their sizes and pages are the same.
+
+It's only tested that Ints and floats load as they were stored, and that a `Process` passes each load
+and store on to its memory.
+
+**Only touched pages are compared.** Proved: a page counts as touched only if the process stored to it
+or merged a change to it. When a child returns, the number of pages that are compared with its
+snapshot is at most the number that it touched up to its last start or collect, plus those that it
+has written since. A start or a collect likewise compares only as many of the parent's pages as it
+has written since the one before. That counts the calls of the one function that finds a page's
+changes. It's only tested that the rest of a collect doesn't grow with the memory, or with the number
+of siblings that agree.
+
+**Numbers and output.** Proved: a start gives the child its parent's number followed by the next
+in order, and a collect adds all of the child's output after its parent's. Printing, and how a number
+is spelled, are only tested.
+
+Children's numbers are checked at run time, as addresses are.
