@@ -111,8 +111,8 @@ Two costs can grow faster than you'd expect.
   writes or merges a page after starting a child, which takes 0.3 ms for a memory of 1 TiB.
 
 ## What's proved, and what's tested
-The proofs hold for any Program, and are about calls that return. They don't rule out a panic or a
-hang. The laws about several calls are in kernel/proved.stet.
+The proofs know nothing of a Program but its trait, and are about calls that return. They don't rule
+out a panic or a hang. The laws about several calls are in kernel/proved.stet.
 
 **The same result under every schedule.** These parts are proved:
 - A process that's preempted after every step ends up just as one that has a single long turn.
@@ -130,8 +130,9 @@ a step that uses a clock, a file or any other port, and test/misuse.sh checks th
 - If two uncollected children changed a byte to different values, collecting the second is refused
   and lists the first. That holds whether or not the first was merged, and whatever their parent
   stores, starts or collects in between.
-- A child that returned is refused exactly when it changed a byte that its parent or a sibling has
-  changed to another value since it started. So a child with no rival is always merged.
+- A child that returned is refused exactly when it changed a byte to one value, and missed a change
+  of that byte to another. It misses the changes of each sibling that's collected after it starts,
+  and its parent's, as they stand at each later start or collect. A child with no rival is merged.
 - The `Fault` has the process numbers of the child and of every rival.
 
 It's only tested that the fault then goes to `recover` or ends the parent, that each rival is listed

@@ -19,6 +19,7 @@ internal type AddressSpace {
       == bytes_of(if @touched.has(number) { @touched[number] } else { @origin.entry(number) })
   }
   claim every method { identical(@origin, old @origin) }
+  claim every pub method except [fork, collect] { identical(@touched, old @touched) }
 
   // Between meetings, nothing changes what a child missed.
   claim every pub method except [fork, collect, discard] {
