@@ -86,6 +86,24 @@ test "a grandchild's fault reaches the caller, and none of its branch's writes d
   expect stopped.memory == Memory.new(4)
 }
 
+test "the parent's writes count as they stand when it collects a child that faulted" {
+  outcome = run_ops([
+    :survive,
+    :start([:store(0, 1)]),
+    :start([:give_up]),
+    :store(0, 2),
+    :collect(2),
+    :store(0, 0),
+    :collect(1),
+  ])
+
+  expect outcome.output.lines() == [
+    "process 1.2 gave up: as scripted",
+    "conflict at byte 0: process 1 wrote 2 and process 1.1 wrote 1",
+  ]
+  expect outcome.memory.load_byte(0) == 0
+}
+
 test "a child can be collected only once" {
   expect stop_of([:start([]), :collect(1), :collect(1)]).fault.problem == :no_such_child(1)
 }
