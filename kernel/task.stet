@@ -107,6 +107,7 @@ internal fn Task.collect(edit self, take report: Report) {
     @process.space.memory.has_same_bytes(space.memory)
   }
 
+  claim report.is_recorded(space, @process.space)
   claim @state is :running
     or (@state is :ended(some(fault)) and report.is_described_by(fault, @id, space))
 
@@ -120,6 +121,7 @@ fn Task.take_in(edit self, take report: Report) -> Fault? {
   spec space = old @process.space
 
   claim @process.output == old @process.output + report.output
+  claim report.is_recorded(space, @process.space)
   claim (result is not none) == report.is_refused_by(space)
   claim if result is some(fault) {
     report.is_described_by(fault, @id, space) and @process.space.memory.has_same_bytes(space.memory)
@@ -144,6 +146,27 @@ fn Task.take_in(edit self, take report: Report) -> Fault? {
       fault
     }
   }
+}
+
+// Whether this child is now collected, and each of the others has missed just what it had before,
+// its parent's writes so far, and any changes that this one returned. The history has them all, so
+// no later store can undo one.
+spec fn Report.is_recorded(self, before: AddressSpace, after: AddressSpace) -> Bool {
+  (every other: Size {
+    after.history.uncollected.has(other)
+      == (other != @id.number() and before.history.uncollected.has(other))
+  })
+    and every other in after.history.uncollected {
+      every write: Write {
+        after.history.missed(other, write) == (before.missed(other, write) or @offers(write))
+      }
+    }
+}
+
+spec fn Report.offers(self, write: Write) -> Bool {
+  @result is :returned(changes)
+    and write.author == @id.number()
+    and new_value(changes, write.address) == write.value
 }
 
 // Whether the child failed, or has a rival.

@@ -116,3 +116,30 @@ test "a crowd of children ends as the plain kernel's does" {
   expect ending.fault is none and ending.output.contains("conflict")
   expect ending.cells.count((address, _) => 1000 < address <= 1150) > 10
 }
+
+// A short life on two bytes with three values, in which children often fault. So what a parent
+// writes is often undone, or matches a child's, with any kind of call in between.
+fn random_squabble(edit rng: random.Rng, depth: Int) -> List<Op> {
+  var ops: List<Op> = [:survive], uncollected = List<Int>(), started = 0
+  for _ in 0..(if depth == 0 { 1 } else { 8 * depth }) {
+    if depth > 0 and rng.chance(0.3) {
+      ops.push(:start(random_squabble(edit rng, rng.below(depth))))
+      started += 1
+      uncollected.push(started)
+    } else if not uncollected.is_empty() and rng.chance(0.3) {
+      ops.push(:collect(uncollected.remove(rng.below(uncollected.size))))
+    } else {
+      ops.push(:store(4095 + rng.below(2), u8(rng.below(3))))
+    }
+  }
+
+  for child in uncollected { ops.push(:collect(child)) }
+  if rng.chance(0.3) { ops.push(:give_up) }
+  ops
+}
+
+test "families that squabble over two bytes end as the plain kernel's do" {
+  set_time_limit(120s)
+  var rng = random.new(each(0..1000))
+  _ = compare_with_plain(random_squabble(edit rng, 2), [Schedule {}])
+}
