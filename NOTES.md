@@ -30,7 +30,8 @@
   recover reports the first conflict only.
 - The parent's own writes count as they stand at each of its starts and collects. A child's count as
   they stand when it returns, and include what it merged from its own children.
-- A conflict gives one byte for each rival, the lowest at which the two compete.
+- A conflict gives one byte for each rival, the lowest at which the two compete. If the parent gave
+  that byte several values, it's the latest that differs from the child's.
 - A collected child's output is kept even if it faulted or conflicts. An uncollected child's is lost.
 - A child whose parent has faulted still runs to its end, and `run` waits for it.
 - Nothing limits a process's steps, and a step can't be interrupted. A process that loops forever

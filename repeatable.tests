@@ -99,7 +99,7 @@ test "the parent's writes count as they stand when it collects a child that faul
 
   expect outcome.output.lines() == [
     "process 1.2 gave up: as scripted",
-    "conflict at byte 0: process 1 wrote 2 and process 1.1 wrote 1",
+    "conflict at byte 0: process 1 wrote 0 and process 1.1 wrote 1",
   ]
   expect outcome.memory.load_byte(0) == 0
 }
