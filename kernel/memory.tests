@@ -111,3 +111,15 @@ test "every NaN is stored as the same bytes" {
   memory.store_floats(8, [nan])
   expect memory.load_int(0) == 0x7ff8_0000_0000_0000 and memory.load_int(8) == memory.load_int(0)
 }
+
+// If each write copied anything in proportion to the memory, this would pass the tests' time limit
+// many times over.
+test "a write after a snapshot is quick in a memory of 16 TiB" {
+  var memory = Memory.new(1 << 44)
+  for round in 1..=20_000 {
+    earlier = memory.snapshot()
+    memory.store_int(0, round)
+    _ = memory.snapshot()
+    expect earlier.load_int(0) == round - 1
+  }
+}
