@@ -1,6 +1,7 @@
 // Maps page numbers to shared pages, in three levels as a processor's page table does. Every level
 // is shared too, so copying a table takes constant time, and changing a copy duplicates only the
 // path to the changed page.
+import cost
 import ./page { Page, SharedPage, bytes_of, zeros }
 
 const fanout = 64
@@ -51,6 +52,8 @@ internal fn PageTable.put(edit self, number: Size, take page: Frozen<Page>) {
   claim every other: Size {
     other == number or identical(@entry(other), (old self).entry(other))
   }
+
+  claim cost.steps() <= 10_000  // However large the memory is.
 
   @directories.edit_value(directories => {
     edit_node(edit directories[number / pages_per_directory], directory => {
