@@ -101,14 +101,12 @@ bench/main.stet gave these times, on a Xeon.
 | The same, where each inherits 256 MiB of written pages | 0.6 s | 0.5 s |
 | 100,000 children overwrite a byte that an older, uncollected one hasn't seen | 1.0 s | 0.9 s |
 | 16,384 children write all over a memory of 1 TiB | 0.06 s | 0.05 s |
+| 100,000 children are each passed a number at the end of 64 PiB | 1.0 s | 0.9 s |
 | A binary tree of 524,287 processes | 1.2 s | 1.0 s |
 
-Two costs can grow faster than you'd expect.
-- **Conflicts.** Collecting a child looks at each earlier change that it clashes with. So if a parent
-  rewrites a byte before each of n starts, every child conflicts with it there, and it recovers each
-  time, the cost is quadratic: 7 s for n = 20,000.
-- **A huge memory.** The top of the page table has an entry for each 16 MiB. It's copied when a parent
-  writes or merges a page after starting a child, which takes 0.3 ms for a memory of 1 TiB.
+Collecting a child looks at each earlier change that it clashes with. So if a parent rewrites a byte
+before each of n starts, every child conflicts with it there, and it recovers each time, the cost is
+quadratic: 7 s for n = 20,000.
 
 ## What's proved, and what's tested
 The proofs know nothing of a Program but its trait, and are about calls that return. They don't rule
@@ -155,8 +153,9 @@ or merged a change to it. When a child returns, the number of pages that are com
 snapshot is at most the number that it touched up to its last start or collect, plus those that it
 has written since. A start or a collect likewise compares only as many of the parent's pages as it
 has written since the one before. That counts the calls of the one function that finds a page's
-changes. It's only tested that the rest of a collect doesn't grow with the memory, or with the number
-of siblings that agree.
+changes. Making a memory, and putting a page in its table, take a bounded number of steps however
+large it is. It's only tested that the rest of a collect doesn't grow with the memory, or with
+the number of siblings that agree.
 
 **Numbers and output.** Proved: a start gives the child its parent's number followed by the next
 in order, and a collect adds all of the child's output after its parent's. Printing, and how a number

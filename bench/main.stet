@@ -15,15 +15,23 @@ data Tree { from: Int, to: Int, is_lopsided: Bool = false, calls: Int = 0 }
 data Straggler { count: Int, calls: Int = 0 }
 
 // What each child of a fan does, given its index.
-type Job = fill_slot | raise_flag | scatter | grow_block | grow_block_singly | compute
+type Job =
+  | fill_slot
+  | read_argument
+  | raise_flag
+  | scatter
+  | grow_block
+  | grow_block_singly
+  | compute
 
+const argument_at = (1 << 56) - 8
 const block_floats = 1 << 19
 const compute_steps = 20_000_000
 
 Work is Program {
   fn step(edit self, edit process: Process) -> Call<Work> {
     match edit self {
-      :fan(fan) => fan.step()
+      :fan(fan) => fan.step(edit process)
       :tree(tree) => tree.step(edit process)
       :straggler(straggler) => straggler.step(edit process)
       :leaf(job, index) => {
@@ -34,13 +42,14 @@ Work is Program {
   }
 }
 
-fn Fan.step(edit self) -> Call<Work> {
+fn Fan.step(edit self, edit process: Process) -> Call<Work> {
   if @collected == @count * @rounds { return :return_to_parent }
   if @started - @collected == @count or @collected % @count != 0 {
     @collected += 1
     return :collect(@collected)
   }
 
+  if @job is :read_argument { process.store_int(argument_at, @started) }
   @started += 1
   :start(:leaf(@job, (@started - 1) % @count))
 }
@@ -74,6 +83,7 @@ fn do_job(job: Job, index: Int, edit process: Process) {
   block = 8 * index * block_floats
   match job {
     :fill_slot => process.store_int(8 * index, index)
+    :read_argument => process.store_int(8 * index, process.load_int(argument_at))
     :raise_flag => process.store_byte(64 * (index % 2), 1)
     :scatter => process.store_int(index << 26, index)
     :grow_block => for at in block..block + 8 * block_floats by 4096 {
@@ -172,6 +182,12 @@ fn main() {
     :fan(Fan { job: :scatter, count: 1 << 14 }),
     Memory.new(1 << 40),
     memory => has_indexes(memory, 1 << 14, 1 << 26),
+  )
+  time(
+    "100,000 children are each passed a number at the end of 64 PiB",
+    :fan(Fan { job: :read_argument, count: 100_000 }),
+    Memory.new(1 << 56),
+    memory => has_indexes(memory, 100_000, 8),
   )
   time(
     "a binary tree of 524,287 processes",

@@ -71,7 +71,7 @@ pub fn Memory.new(size: Size) -> Memory {
   claim result.size == size and every address: Size { result.byte_at(address) == 0 }
   claim cost.steps() <= 1000  // However large it is.
 
-  Memory { size, shared: PageTable.new(size.ceil_div(page_size)), private: PrivatePages.new() }
+  Memory { size, shared: PageTable.new(), private: PrivatePages.new() }
 }
 
 // Returns a copy that shares every page with this memory, until one of the two writes to it.
