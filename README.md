@@ -117,7 +117,8 @@ out a panic or a hang. The laws about several calls are in kernel/proved.stet.
 - However late its children end, and in whatever order, a process goes through the same states and
   starts the same children as one whose children's results were all there from the beginning.
 - Under any schedule, a process takes a step only when it isn't waiting or ended, and what it
-  collects is the result of the very child that it named.
+  collects is the result of the very child that it named. Naming one that it doesn't have is a fault,
+  and so is returning with one uncollected.
 
 That these add up to the same memory, output and fault for a whole family is only tested, as is that
 every process that can go on gets a turn. Random families are compared with a plain kernel that has no

@@ -7,7 +7,7 @@ import ./fault { Clash, Fault, GaveUp, Problem }
 import ./history { Changes, Collision, Write, new_value, the_parent }
 import ./memory { BadAddress }
 import ./pid { Pid }
-import ./program { Process, Program }
+import ./program { Call, Process, Program }
 
 internal type State = running | collecting(Size) | ended(Fault?)
 
@@ -62,6 +62,28 @@ internal fn Task.step(edit self) -> Task<P>? {
     })
 
     return none
+  }
+
+  @make_call(call)
+}
+
+// Makes the call that a step ended with. Returns the child that it started, if any.
+fn Task.make_call(edit self, take call: Call<P>) -> Task<P>? {
+  spec uncollected = old @process.space.history.uncollected
+
+  proved require @state is :running
+  claim (result is not none) == (call is :start(_))
+  claim if result is some(child) { child.id.is_child_of(@id) }
+
+  // It waits for the very child that was named, and can't return without a child's work.
+  claim match call {
+    :keep_running | :start(_) => @state is :running
+    :collect(named) => if Size.of(named) is some(number) and uncollected.has(number) {
+      @state is :collecting(child) and child == named
+    } else {
+      @state is :ended(some(_))
+    }
+    :return_to_parent => @state is :ended(fault) and (fault is none) == uncollected.is_empty()
   }
 
   match take call {
