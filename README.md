@@ -143,11 +143,12 @@ once and in order, and what the message says.
   other byte.
 - A child starts with exactly its parent's bytes, and a store never reaches a page that's shared.
 - A store to a `Memory` changes only its own bytes. It fails, and changes nothing, exactly when some
-  of those are outside the memory. Bytes load as they were stored.
+  of those are outside the memory. Bytes and Ints load as they were stored, and a float has the bits
+  that were stored.
 - Two memories are `==` exactly when their sizes and pages are the same.
 
-It's only tested that Ints and floats load as they were stored, and that a `Process` passes each load
-and store on to its memory.
+It's only tested that `store_floats` and `load_floats` agree with one float at a time, and that a
+`Process` passes each load and store on to its memory.
 
 **Only touched pages are compared.** Proved: a page counts as touched only if the process stored to it
 or merged a change to it. When a child returns, the number of pages that are compared with its

@@ -28,6 +28,22 @@ internal spec fn Memory.byte_at(self, address: Size) -> u8 {
   @contents(address / page_size)[address % page_size]
 }
 
+// The 8 bytes from this address on, as a little-endian number.
+spec fn Memory.word_at(self, address: Size) -> u64 {
+  require @has_room(address, word_size)
+
+  [
+    @byte_at(address),
+    @byte_at(address + 1),
+    @byte_at(address + 2),
+    @byte_at(address + 3),
+    @byte_at(address + 4),
+    @byte_at(address + 5),
+    @byte_at(address + 6),
+    @byte_at(address + 7),
+  ].load_le64(0)
+}
+
 internal spec fn Memory.has_same_bytes(self, other: Memory) -> Bool {
   @size == other.size and every number: Size { @contents(number) == other.contents(number) }
 }
@@ -108,7 +124,12 @@ pub fn Memory.store_byte(edit self, address: Int, value: u8) fails BadAddress {
   @page_to_write(at / page_size)[at % page_size] = value
 }
 
-pub fn Memory.load_int(self, address: Int) -> Int fails BadAddress { Int.wrap(@load_word(address)) }
+pub fn Memory.load_int(self, address: Int) -> Int fails BadAddress {
+  claim fails == not @has_room(address, word_size)
+  claim if succeeds { result == Int.wrap(@word_at(address)) }
+
+  Int.wrap(@load_word(address))
+}
 
 pub fn Memory.store_int(edit self, address: Int, value: Int) fails BadAddress {
   claim fails == not @has_room(address, word_size)
@@ -118,10 +139,15 @@ pub fn Memory.store_int(edit self, address: Int, value: Int) fails BadAddress {
     @is_kept_outside(old self, address, word_size)
   }
 
+  claim if succeeds { Int.wrap(@word_at(address)) == value }
+
   @store_word(address, u64.wrap(value))
 }
 
 pub fn Memory.load_float(self, address: Int) -> F64 fails BadAddress {
+  claim fails == not @has_room(address, word_size)
+  claim if succeeds { identical(result, F64.from_bits(@word_at(address))) }
+
   F64.from_bits(@load_word(address))
 }
 
@@ -133,6 +159,8 @@ pub fn Memory.store_float(edit self, address: Int, value: F64) fails BadAddress 
   } else {
     @is_kept_outside(old self, address, word_size)
   }
+
+  claim if succeeds { @word_at(address) == value.bits() }
 
   @store_word(address, value.bits())
 }
@@ -263,6 +291,9 @@ fn Memory.agrees_with(self, other: Memory) -> Bool {
 }
 
 inline fn Memory.load_word(self, address: Int) -> u64 fails BadAddress {
+  claim fails == not @has_room(address, word_size)
+  claim if succeeds { result == @word_at(address) }
+
   at = @check(address, word_size)
   offset = at % page_size
   if offset > page_size - word_size { return @load_bytes(at, word_size).load_le64(0) }
@@ -276,6 +307,8 @@ inline fn Memory.store_word(edit self, address: Int, word: u64) fails BadAddress
   } else {
     @is_kept_outside(old self, address, word_size)
   }
+
+  claim if succeeds { @word_at(address) == word }
 
   at = @check(address, word_size)
   offset = at % page_size
