@@ -81,6 +81,9 @@ without collecting one, or fails with `GaveUp { reason }`. A fault ends the pare
 too, and so on up, until `run` fails with `Stopped { fault, memory, output }`. To carry on instead,
 give your Program a `recover(edit self, fault: Fault) -> Bool` that returns true.
 
+A panic in a step isn't a fault. It ends the whole program, and if several processes would panic, the
+schedule decides which does.
+
 **Merging goes by bytes, so give each child its own numbers to write.** If two change different
 bytes of one number, that's no conflict, and the result is a mix of the two.
 
@@ -106,7 +109,8 @@ bench/main.stet gave these times, on a Xeon.
 
 Collecting a child looks at each earlier change that it clashes with. So if a parent rewrites a byte
 before each of n starts, every child conflicts with it there, and it recovers each time, the cost is
-quadratic: 7 s for n = 20,000.
+quadratic: 5 s for n = 20,000. It's also quadratic if n children all differ at one byte, since each
+conflict names all the earlier ones: 0.7 s for n = 4,000.
 
 ## What's proved, and what's tested
 The proofs know nothing of a Program but its trait, and are about calls that return. They don't rule
@@ -121,17 +125,19 @@ out a panic or a hang. The laws about several calls are in kernel/proved.stet.
   and so is returning with one uncollected.
 
 That these add up to the same memory, output and fault for a whole family is only tested, as is that
-every process that can go on gets a turn. Random families are compared with a plain kernel that has no
-pages and no scheduler (tests/), and larger ones are run on real threads (test/). The compiler refuses
-a step that uses a clock, a file or any other port, and test/misuse.sh checks that it does.
+every process that can go on gets a turn, and that a step which fails ends its process with a fault.
+Random families are compared with a plain kernel that has no pages and no scheduler (tests/), and
+larger ones are run on real threads (test/). The compiler refuses a step that uses a clock, a file or
+any other port, and test/misuse.sh checks that it does.
 
 **Conflicts.** Proved:
-- If two uncollected children changed a byte to different values, collecting the second is refused
-  and lists the first. That holds whether or not the first was merged, and whatever their parent
-  stores, starts or collects in between.
+- If two uncollected children changed a byte to different values, and both returned, collecting the
+  second is refused and lists the first. That holds whether or not the first was merged, and whatever
+  their parent stores, starts or collects in between. A child that faulted competes with nobody.
 - A child that returned is refused exactly when it changed a byte to one value, and missed a change
-  of that byte to another. It misses the changes of each sibling that's collected after it starts,
-  and its parent's, as they stand at each later start or collect. A child with no rival is merged.
+  of that byte to another. It misses the changes of each sibling that returned and is collected
+  after it starts, and its parent's, as they stand at each later start or collect. A child with no
+  rival is merged.
 - The `Fault` has the process numbers of the child and of every rival.
 
 It's only tested that the fault then goes to `recover` or ends the parent, that each rival is listed
@@ -143,8 +149,8 @@ once and in order, and what the message says.
   other byte.
 - A child starts with exactly its parent's bytes, and a store never reaches a page that's shared.
 - A store to a `Memory` changes only its own bytes. It fails, and changes nothing, exactly when some
-  of those are outside the memory. Bytes and Ints load as they were stored, and a float has the bits
-  that were stored.
+  of those are outside the memory. Bytes and Ints load as they were stored, and a float loads from
+  the bits that it was stored as.
 - Two memories are `==` exactly when their sizes and pages are the same.
 
 It's only tested that `store_floats` and `load_floats` agree with one float at a time, and that a
@@ -156,8 +162,8 @@ snapshot is at most the number that it touched up to its last start or collect, 
 has written since. A start or a collect likewise compares only as many of the parent's pages as it
 has written since the one before. That counts the calls of the one function that finds a page's
 changes. Making a memory, and putting a page in its table, take a bounded number of steps however
-large it is. It's only tested that the rest of a collect doesn't grow with the memory, or with
-the number of siblings that agree.
+large the memory is. It's only tested that the rest of a collect doesn't grow with the memory, or
+with the number of siblings that agree.
 
 **Numbers and output.** Proved: a start gives the child its parent's number followed by the next
 in order, and a collect adds all of the child's output after its parent's. Printing, and how a number
