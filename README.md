@@ -161,9 +161,8 @@ or merged a change to it. When a child returns, the number of pages that are com
 snapshot is at most the number that it touched up to its last start or collect, plus those that it
 has written since. A start or a collect likewise compares only as many of the parent's pages as it
 has written since the one before. That counts the calls of the one function that finds a page's
-changes. Making a memory, and putting a page in its table, take a bounded number of steps however
-large the memory is. It's only tested that the rest of a collect doesn't grow with the memory, or
-with the number of siblings that agree.
+changes. It's only tested that the rest of a start or a collect doesn't grow with the memory, or with
+the number of siblings that agree.
 
 **Numbers and output.** Proved: a start gives the child its parent's number followed by the next
 in order, and a collect adds all of the child's output after its parent's. Printing, and how a number

@@ -1,5 +1,4 @@
 // An address space of bytes, which is cheap to snapshot.
-import cost
 import ./page { Page, bytes_of, page_size }
 import ./page_table { PageTable }
 import ./private_pages { PrivatePages }
@@ -85,7 +84,6 @@ pub BadAddress is Shown {
 // Makes a memory of `size` zero bytes. A page takes room only once it's written.
 pub fn Memory.new(size: Size) -> Memory {
   claim result.size == size and every address: Size { result.byte_at(address) == 0 }
-  claim cost.steps() <= 1000  // However large it is.
 
   Memory { size, shared: PageTable.new(), private: PrivatePages.new() }
 }

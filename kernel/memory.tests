@@ -131,12 +131,13 @@ test "every NaN is stored as the same bytes" {
 
 // If each write copied anything in proportion to the memory, this would pass the tests' time limit
 // many times over.
-test "a write after a snapshot is quick in a memory of 16 TiB" {
-  var memory = Memory.new(1 << 44)
+test "a write after a snapshot is quick at either end of a huge memory" {
+  var memory = Memory.new(1 << each(44, 56))
+  address = each(0, memory.size - 8)
   for round in 1..=20_000 {
     earlier = memory.snapshot()
-    memory.store_int(0, round)
+    memory.store_int(address, round)
     _ = memory.snapshot()
-    expect earlier.load_int(0) == round - 1
+    expect earlier.load_int(address) == round - 1
   }
 }
