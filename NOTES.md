@@ -1,24 +1,10 @@
 # Notes
 
 ## Open questions about the spec
-- **Does "the same under every schedule" cover a step that panics?** Taken not to. A panic ends the
-  whole program, so if two processes would panic, the schedule decides which one is seen. If one
-  would panic and another never ends, it decides between a panic and a hang. Making a panic a fault
-  would need `tasks.isolated`, which uses a port and can't run on the parallel cores.
-- **Should a fault stop the children that it leaves behind?** Taken not to, so one of them that never
-  ends hangs a run whose fault is already known. Stopping them would give the same memory, output and
-  fault sooner, but the schedule would then decide whether one got as far as a panic.
-- **Which two children compete?** Taken to be any two of one parent whose lives overlap. A child
-  that starts after another was collected has seen that one's work, and may overwrite it.
-  Otherwise no forecast could run a second round.
-- **Does a child that faulted compete?** No. It never returned, so it has no changes to offer, and
-  its parent gets its fault in place of a conflict.
 - **Is the byte really the unit?** Taken literally. So if two children change *different* bytes of
   one 8-byte number, both changes merge, and the number is one that neither wrote: 1 and 256, each
   stored over 0, give 257. It's the same number on every run. Give each child its own numbers to
   write. The alternative is to count all 8 bytes of a changed Int or float as changed.
-- **Does a write of the old value count?** No. The spec says "the bytes that changed", so a byte
-  that a child leaves as its snapshot had it competes with nobody.
 
 ## Rules that must always hold
 1. The same program and inputs give identical memory and output under every schedule. If the run
@@ -32,6 +18,13 @@
 7. Collecting a child compares only the pages that it touched, however large the memory is.
 
 ## Other rules
+- Rule 1 doesn't cover a panic, which ends the whole program. The schedule decides which of two
+  panics is seen, and between a panic and a hang.
+- A fault doesn't stop the children that it leaves behind. One of them that never ends hangs the run.
+- Two children of one parent compete only if their lives overlap. A child that starts after another
+  was collected has seen that one's work, and may overwrite it.
+- A child that faulted competes with nobody.
+- A write of the old value doesn't count as a change.
 - A refused child still competes with its siblings, so of three children that give a byte three
   values, every pair is named.
 - A conflict is found when the later of the two children is collected. So a parent that doesn't
@@ -47,5 +40,3 @@
 - `recover` is asked only about a collected child. A process's own fault always ends it.
 - A memory starts as zeros and has a fixed size. Ints and floats are 8 little-endian bytes at any
   address, and every NaN is stored as the same bytes.
-- `Outcome.turns` is the only part of a result that depends on the schedule. So compare two
-  runs by their `memory` and `output`, since `==` on whole Outcomes compares `turns` too.

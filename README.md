@@ -69,6 +69,9 @@ A `Schedule` sets the number of simulated `cores`, the `quantum` of steps in a t
 which is `:newest_first`, `:oldest_first` or `:shuffled(seed)`. The simulated cores run on the
 machine's real ones.
 
+**Compare two runs by their `memory` and `output`, and not as whole Outcomes.** An `Outcome` also has
+`turns`, the one part of a result that depends on the schedule, and `==` compares that too.
+
 ## Conflicts and other faults
 A child conflicts if it changed a byte to one value, and its parent or a sibling that was alive at
 the same time changed it to another. None of its changes are merged, and the `Fault` names it and
