@@ -16,6 +16,8 @@
    was at the start, and a parent sees a child's only by collecting it.
 6. Output and process numbers follow the family tree.
 7. Collecting a child compares only the pages that it touched, however large the memory is.
+8. A child that faults is never merged, and the parent that collects it is always asked whether to
+   recover.
 
 ## Other rules
 - Rule 1 doesn't cover a panic, which ends the whole program. The schedule decides which of two

@@ -1,9 +1,10 @@
 // Laws about several calls. This file is only here for its proofs, and nothing imports it.
 import ./address_space { AddressSpace }
+import ./fault { Fault }
 import ./history { Changes, Collision, Write }
 import ./program { Program }
 import ./runner { Runner }
-import ./task { Task }
+import ./task { Report, Task }
 
 // What a parent can do between collecting one child and another.
 internal type Act = store(Int, List<u8>) | start | collect(Size, Changes) | discard(Size)
@@ -105,4 +106,27 @@ internal fn preempt_beside_twin<P: Program>(
   }
 
   (started, twins_started)
+}
+
+// Whatever fault keeps a child from being merged, the parent's program is asked about it once, and
+// its answer alone decides whether the parent goes on. A claim can't name a trait's member, so this
+// puts the question to a twin of the program, and returns the fault with the twin's answer.
+internal fn recover_beside_twin<P: Program>(
+  edit task: Task<P>,
+  edit twin: Task<P>,
+  edit twin_program: P,
+  take report: Report,
+) -> (Fault, Bool)? {
+  proved require task.state is :collecting(child) and report.id.is_child(task.id, child)
+  proved require identical(task, twin) and identical(task.program, twin_program)
+  claim identical(task.program, twin_program)
+  claim if result is some((fault, false)) {
+    identical(task.state, :ended(fault))
+  } else {
+    task.state is :running
+  }
+
+  task.collect(copy report)
+  fault = try twin.take_in(report)
+  (fault, twin_program.recover(fault))
 }

@@ -14,7 +14,7 @@ internal type State = running | collecting(Size) | ended(Fault?)
 // `id` is the process's too. This one is never lent to the program, so a proof can rely on it.
 internal type Task<P: Program> {
   internal readonly id: Pid,
-  program: P,
+  internal readonly program: P,
   internal readonly process: Process,
   internal readonly state: State,
 }
@@ -133,13 +133,14 @@ internal fn Task.collect(edit self, take report: Report) {
   claim @state is :running
     or (@state is :ended(some(fault)) and report.is_described_by(fault, @id, space))
 
+  refusal = @take_in(report)
   @state = :running
-  fault = @take_in(report) else return
+  fault = refusal else return
   if not @program.recover(fault) { @state = :ended(fault) }
 }
 
 // Returns the fault that kept the child from being merged, if any.
-fn Task.take_in(edit self, take report: Report) -> Fault? {
+internal fn Task.take_in(edit self, take report: Report) -> Fault? {
   spec space = old @process.space
 
   claim @process.output == old @process.output + report.output

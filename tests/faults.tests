@@ -1,0 +1,55 @@
+// Every kind of fault in a child, from where it happens to what its parent does about it.
+import /kernel/script { Op, Script }
+import /repeatable { Memory, Schedule, run }
+
+fn each_schedule() -> Schedule {
+  Schedule { cores: each(1, 3), quantum: each(1, 100), order: each(:newest_first, :oldest_first) }
+}
+
+test "a parent is asked about a child's bad address, and goes on without its writes" {
+  ops: List<Op> = [:survive, :start([:store(0, 7), :store(16, 1)]), :collect(1), :store(1, 9)]
+  outcome = run(Script.new(ops), Memory.new(16), each_schedule())
+  expect outcome.output == "in process 1.1, an access of 1 byte at 16 is outside the memory\n"
+  expect outcome.memory.load_bytes(0, 2) == [0, 9]
+}
+
+// Ways for the process with this number to fault, each with its message.
+fn each_fault(id: Str) -> (List<Op>, Text) {
+  each(
+    ([:store(-1, 1)], "in process {id}, an access of 1 byte at -1 is outside the memory"),
+    ([:print(16)], "in process {id}, an access of 1 byte at 16 is outside the memory"),
+    ([:give_up], "process {id} gave up: as scripted"),
+    ([:collect(0)], "process {id} has no child 0 to collect"),
+    ([:start([])], "process {id} returned without collecting its child 1"),
+    (
+      [:start([:store(5, 1)]), :store(5, 2), :collect(1)],
+      "conflict at byte 5: process {id} wrote 2 and process {id}.1 wrote 1",
+    ),
+  )
+}
+
+// A child that stores 7 at 0, and then ends with a fault of its own or of its child's.
+fn each_faulty_child() -> (List<Op>, Text) {
+  is_its_own = each(true, false)
+  (faulty, message) = each_fault(if is_its_own { "1.1" } else { "1.1.1" })
+  ([Op.store(0, 7)] + if is_its_own { faulty } else { [:start(faulty), :collect(1)] }, message)
+}
+
+test "a parent that recovers is given every kind of fault, and none of the child's writes" {
+  (child, message) = each_faulty_child()
+  ops: List<Op> = [:survive, :start(child), :collect(1), :store(1, 9)]
+  outcome = run(Script.new(ops), Memory.new(16), each_schedule())
+  expect outcome.output == "{message}\n"
+  expect outcome.memory.load_bytes(0, 16) == [0, 9] + List.filled(14, u8(0))
+}
+
+test "a parent that doesn't recover ends with every kind of fault, and none of the child's writes" {
+  (child, message) = each_faulty_child()
+  ops: List<Op> = [:start(child), :collect(1), :store(1, 9)]
+  _ = run(Script.new(ops), Memory.new(16), each_schedule()) catch stopped {
+    expect "{stopped}" == message and stopped.memory == Memory.new(16)
+    return
+  }
+
+  panic("the run should have failed")
+}
