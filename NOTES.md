@@ -18,6 +18,7 @@
 7. Collecting a child compares only the pages that it touched, however large the memory is.
 8. A child that faults is never merged, and the parent that collects it is always asked whether to
    recover.
+9. A step that fails ends its process with that fault.
 
 ## Other rules
 - Rule 1 doesn't cover a panic, which ends the whole program. The schedule decides which of two

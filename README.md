@@ -128,7 +128,7 @@ out a panic or a hang. The laws about several calls are in kernel/proved.stet.
   and so is returning with one uncollected.
 
 That these add up to the same memory, output and fault for a whole family is only tested, as is that
-every process that can go on gets a turn, and that a step which fails ends its process with a fault.
+every process that can go on gets a turn.
 Random families are compared with a plain kernel that has no pages and no scheduler (tests/), and
 larger ones are run on real threads (test/). The compiler refuses a step that uses a clock, a file or
 any other port, and test/misuse.sh checks that it does.
@@ -143,8 +143,13 @@ any other port, and test/misuse.sh checks that it does.
   rival is merged.
 - The `Fault` has the process numbers of the child and of every rival.
 
-It's only tested that the fault then goes to `recover` or ends the parent, that each rival is listed
-once and in order, and what the message says.
+It's only tested that each rival is listed once and in order, and what the message says.
+
+**Faults.** Proved:
+- A step that fails ends its process, with that very failure as its fault. A process that ended with
+  a fault reports it, and offers no changes.
+- Collecting a child that faulted or conflicts gives that fault to the parent's `recover`, whatever
+  its kind. The parent goes on if the answer is true, and otherwise ends with the same fault.
 
 **Memory.** Proved:
 - Collecting a child that conflicts or faulted leaves every byte of its parent as it was.

@@ -1,8 +1,9 @@
 // Laws about several calls. This file is only here for its proofs, and nothing imports it.
 import ./address_space { AddressSpace }
-import ./fault { Fault }
+import ./fault { Fault, GaveUp, Problem }
 import ./history { Changes, Collision, Write }
-import ./program { Program }
+import ./memory { BadAddress }
+import ./program { Process, Program }
 import ./runner { Runner }
 import ./task { Report, Task }
 
@@ -129,4 +130,28 @@ internal fn recover_beside_twin<P: Program>(
   task.collect(copy report)
   fault = try twin.take_in(report)
   (fault, twin_program.recover(fault))
+}
+
+// However a step fails, its process ends with that very failure as its fault.
+// This takes the same step with twins of the program and the process, and returns how it failed.
+internal fn fail_beside_twin<P: Program>(
+  edit task: Task<P>,
+  edit twin_program: P,
+  edit twin_process: Process,
+) -> Problem? {
+  proved require task.state is :running
+  proved require identical(task.program, twin_program) and identical(task.process, twin_process)
+  claim if result is some(problem) {
+    identical(task.state, :ended(Fault { process: task.id, problem }))
+  }
+
+  _ = task.step()
+  _ = twin_program.step(edit twin_process) catch failure {
+    return match failure {
+      BadAddress(access) => :bad_address(access)
+      GaveUp(refusal) => :gave_up(refusal.reason)
+    }
+  }
+
+  none
 }

@@ -1,6 +1,6 @@
 // Every kind of fault in a child, from where it happens to what its parent does about it.
 import /kernel/script { Op, Script }
-import /repeatable { Memory, Schedule, run }
+import /repeatable { BadAddress, Call, GaveUp, Memory, Problem, Process, Program, Schedule, run }
 
 fn each_schedule() -> Schedule {
   Schedule { cores: each(1, 3), quantum: each(1, 100), order: each(:newest_first, :oldest_first) }
@@ -52,4 +52,51 @@ test "a parent that doesn't recover ends with every kind of fault, and none of t
   }
 
   panic("the run should have failed")
+}
+
+type Failure = bad_address(BadAddress) | gave_up(Text)
+
+// Process 1 starts a child and collects it. The child stores 7 at 0, and fails in the same step.
+type Failing = starting(Failure) | collecting | returning | child(Failure)
+
+Failing is Program {
+  fn step(edit self, edit process: Process) -> Call<Failing> {
+    match replace(edit self, :returning) {
+      :starting(failure) => {
+        self = :collecting
+        :start(:child(failure))
+      }
+      :collecting => :collect(1)
+      :returning => :return_to_parent
+      :child(failure) => {
+        process.store_byte(0, 7)
+        match failure {
+          :bad_address(access) => fail access
+          :gave_up(reason) => fail GaveUp { reason }
+        }
+      }
+    }
+  }
+}
+
+fn problem_from(failure: Failure, schedule: Schedule) -> Problem {
+  _ = run(Failing.starting(failure), Memory.new(8192), schedule) catch stopped {
+    expect "{stopped.fault.process}" == "1.1" and stopped.memory == Memory.new(8192)
+    return stopped.fault.problem
+  }
+
+  panic("the run should have failed")
+}
+
+test "a child that gives up with an empty reason has faulted, and isn't merged" {
+  expect problem_from(:gave_up(""), each_schedule()) == :gave_up("")
+}
+
+test "whatever a step fails with is its fault, and none of its writes are merged" (
+  reason: Text,
+  access: BadAddress,
+  schedule: Schedule,
+) {
+  expect problem_from(:gave_up(reason), schedule) == :gave_up(reason)
+  expect problem_from(:bad_address(access), schedule) == :bad_address(access)
 }
