@@ -5,6 +5,10 @@ import ./program { Call, Process, Program }
 // After `survive`, a process recovers from its children's faults, and prints them.
 pub type Op =
   | store(Int, u8)
+  | store_bytes(Int, List<u8>)
+  | store_int(Int, Int)
+  | store_float(Int, F64)
+  | store_floats(Int, List<F64>)
   | add(Int, Int)
   | print(Int)
   | start(List<Op>)
@@ -23,6 +27,10 @@ pub Script is Program {
     @next += 1
     match op {
       :store(address, value) => process.store_byte(address, value)
+      :store_bytes(address, bytes) => process.store_bytes(address, bytes)
+      :store_int(address, value) => process.store_int(address, value)
+      :store_float(address, value) => process.store_float(address, value)
+      :store_floats(address, floats) => process.store_floats(address, floats)
       :add(to, from) => process.store_byte(to, process.load_byte(to) +% process.load_byte(from))
       :print(address) => process.print("{process.id} sees {process.load_byte(address)}")
       :start(ops) => return :start(Script.new(ops))

@@ -30,6 +30,12 @@ fn Plain.run(edit self, ops: [Op]) -> Text? {
   for op in ops {
     match op {
       :store(address, value) => @cells[address] = value
+      :store_bytes(address, bytes) => @store_bytes(address, bytes)
+      :store_int(address, value) => @store_number(address, u64.wrap(value))
+      :store_float(address, value) => @store_number(address, value.bits())
+      :store_floats(address, floats) => for i, value in floats {
+        @store_number(address + 8 * i, value.bits())
+      }
       :add(to, from) => @cells[to] = byte(@cells, to) +% byte(@cells, from)
       :print(address) => @output.add("{@id} sees {byte(@cells, address)}\n")
       :survive => @survives = true
@@ -54,6 +60,12 @@ fn Plain.run(edit self, ops: [Op]) -> Text? {
   left = try @children.find_where(child => child is not none)
   "process {@id} returned without collecting its child {left + 1}"
 }
+
+fn Plain.store_bytes(edit self, address: Int, bytes: [u8]) {
+  for i, value in bytes { @cells[address + i] = value }
+}
+
+fn Plain.store_number(edit self, address: Int, bits: u64) { @store_bytes(address, bits.le_bytes()) }
 
 fn Plain.collect(edit self, number: Int) -> Text? {
   @meet()
