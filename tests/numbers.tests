@@ -84,3 +84,59 @@ test "numbers that overlap are judged apart" {
   expect memory.load_bytes(0, memory_size)
     == List.filled_by(memory_size, at => u8(if at is 0 | 9 { 1 } else { 0 }))
 }
+
+type Way = int | float | floats
+
+// A child that flips one bit of a number, either itself or through `depth` generations.
+data Writer { way: Way, bit: Int where 0 <= it < 64, depth: Int where 0 <= it <= 3 }
+
+fn Writer.value(self, original: u64) -> u64 { original ^ (u64(1) << @bit) }
+
+fn Writer.ops(self, address: Int, original: u64) -> List<Op> {
+  bits = @value(original)
+  var ops: List<Op> = [
+    match @way {
+      :int => :store_int(address, Int.wrap(bits))
+      :float => :store_float(address, F64.from_bits(bits))
+      :floats => :store_floats(address, [F64.from_bits(bits)])
+    },
+  ]
+  for _ in 0..@depth { ops = [:start(ops), :collect(1)] }
+  ops
+}
+
+// An address from which a number may reach into the next line or page.
+data Spot { line: Int where 62 <= it <= 64, offset: Int where 0 <= it <= 9 }
+
+fn Spot.address(self) -> Int { 64 * @line - @offset }
+
+test "a parent never reads a number that nobody wrote" (
+  spot: Spot,
+  original: u32,
+  first: Writer,
+  second: Writer,
+) {
+  address = spot.address()
+  var inputs = Memory.new(memory_size)
+  inputs.store_int(address, original)
+  (memory, fault) =
+    ending_of(two_children(first.ops(address, original), second.ops(address, original)), inputs)
+  expect u64.wrap(memory.load_int(address)) == first.value(original)
+  if first.bit == second.bit {
+    expect fault is none
+  } else {
+    expect fault is some(text) and text.contains("1.1 wrote") and text.contains("1.2 wrote")
+  }
+}
+
+test "children whose stores cover separate bytes never conflict" (
+  spot: Spot,
+  first: Writer,
+  second: Writer,
+) {
+  address = spot.address()
+  beside = address + each(-9, -8, 8, 9)
+  memory = merged(first.ops(address, 0), second.ops(beside, 0))
+  expect u64.wrap(memory.load_int(address)) == first.value(0)
+  expect u64.wrap(memory.load_int(beside)) == second.value(0)
+}

@@ -5,16 +5,27 @@ import /kernel/script { Op }
 // The bytes that aren't here are 0.
 pub type Cells = Map<Int, u8>
 
-pub data Ending { cells: Cells, output: Text, fault: Text? }
+// The addresses at which numbers start.
+pub type Numbers = Set<Int>
+
+// `numbers` has those that the process stored, or that a merge passed on to it.
+pub data Ending { cells: Cells, numbers: Numbers, output: Text, fault: Text? }
 
 // `rivals` has what others changed while this child was uncollected, by their numbers. The parent's
 // is 0.
-data Child { changed: Cells, ending: Ending, rivals: List<(Int, Cells)> = [] }
+data Child {
+  changed: Cells,
+  changed_numbers: Numbers,
+  ending: Ending,
+  rivals: List<(Int, Cells)> = [],
+}
 
 type Plain {
   id: Text,
   cells: Cells,
   at_last_meeting: Cells,
+  numbers: Numbers = Set(),
+  numbers_since_meeting: Numbers = Set(),
   output: Text = "",
   children: List<Child?> = [],
   survives: Bool = false,
@@ -23,7 +34,7 @@ type Plain {
 pub fn run(id: Str, ops: [Op], cells: Cells) -> Ending {
   var process = Plain { id, cells, at_last_meeting: cells }
   fault = process.run(ops)
-  Ending { cells: process.cells, output: process.output, fault }
+  Ending { cells: process.cells, numbers: process.numbers, output: process.output, fault }
 }
 
 fn Plain.run(edit self, ops: [Op]) -> Text? {
@@ -43,7 +54,11 @@ fn Plain.run(edit self, ops: [Op]) -> Text? {
       :start(program) => {
         @meet()
         ending = run("{@id}.{@children.size + 1}", program, @cells)
-        @children.push(Child { changed: changes(@cells, ending.cells), ending })
+        @children.push(Child {
+          changed: changes(@cells, ending.cells, ending.numbers),
+          changed_numbers: changed_numbers(@cells, ending.cells, ending.numbers),
+          ending,
+        })
       }
       :collect(number) => {
         if not (1 <= number <= @children.size) or @children[number - 1] is none {
@@ -65,7 +80,11 @@ fn Plain.store_bytes(edit self, address: Int, bytes: [u8]) {
   for i, value in bytes { @cells[address + i] = value }
 }
 
-fn Plain.store_number(edit self, address: Int, bits: u64) { @store_bytes(address, bits.le_bytes()) }
+fn Plain.store_number(edit self, address: Int, bits: u64) {
+  @store_bytes(address, bits.le_bytes())
+  @numbers.add(address)
+  @numbers_since_meeting.add(address)
+}
 
 fn Plain.collect(edit self, number: Int) -> Text? {
   @meet()
@@ -81,6 +100,7 @@ fn Plain.collect(edit self, number: Int) -> Text? {
 
   if not clashes.is_empty() { return clashes.join("; ") }
   for address, value in child.changed { @cells[address] = value }
+  @numbers.add_all(child.changed_numbers)
   @at_last_meeting = @cells
   none
 }
@@ -100,8 +120,9 @@ fn Plain.clash(self, number: Int, child: Child, rival: Int) -> Text? {
 }
 
 fn Plain.meet(edit self) {
-  @tell_children(0, changes(@at_last_meeting, @cells))
+  @tell_children(0, changes(@at_last_meeting, @cells, @numbers_since_meeting))
   @at_last_meeting = @cells
+  @numbers_since_meeting = Set()
 }
 
 fn Plain.tell_children(edit self, author: Int, changed: Cells) {
@@ -112,6 +133,17 @@ fn Plain.tell_children(edit self, author: Int, changed: Cells) {
 
 fn byte(cells: Cells, address: Int) -> u8 { cells.get(address) else 0 }
 
-fn changes(before: Cells, after: Cells) -> Cells {
-  after.filter((address, value) => value != byte(before, address))
+fn changes(before: Cells, after: Cells, numbers: Numbers) -> Cells {
+  var changed = after.filter((address, value) => value != byte(before, address))
+  for start in changed_numbers(before, after, numbers) {
+    for address in start..start + 8 { changed[address] = byte(after, address) }
+  }
+
+  changed
 }
+
+fn changed_numbers(before: Cells, after: Cells, numbers: Numbers) -> Numbers {
+  numbers.filter(start => number(before, start) != number(after, start))
+}
+
+fn number(cells: Cells, start: Int) -> List<u8> { List.filled_by(8, i => byte(cells, start + i)) }

@@ -143,3 +143,44 @@ test "families that squabble over two bytes end as the plain kernel's do" {
   var rng = random.new(each(0..1000))
   _ = compare_with_plain(random_squabble(edit rng, 2), [Schedule {}])
 }
+
+// A store of any kind near `edge`. Nearly all of its bytes are 0, so that a number is often stored
+// as it was, or differs in just one byte.
+fn random_store(edit rng: random.Rng, edge: Int) -> Op {
+  address = max(edge + if rng.chance(0.5) { 4 * rng.below(4) - 8 } else { rng.below(20) - 12 }, 0)
+  bits = List.filled_by(3, _ => rng.below(2) << (8 * rng.below(8)))
+  match rng.below(6) {
+    0 => :store(address, u8(rng.below(2)))
+    1 => :store_bytes(address, copy u64(bits[0]).le_bytes()[..rng.below(9)])
+    2 => :store_float(address, F64.from_bits(u64(bits[0])))
+    3 => :store_floats(address, bits[..rng.below(4)].map(each => F64.from_bits(u64(each))))
+    else => :store_int(address, bits[0])
+  }
+}
+
+// A family whose numbers and bytes overlap in every way, around one address.
+fn random_overlaps(edit rng: random.Rng, edge: Int, depth: Int) -> List<Op> {
+  var ops: List<Op> = [:survive], uncollected = List<Int>(), started = 0
+  for _ in 0..(if depth == 0 { 1 + rng.below(2) } else { 2 + rng.below(4 * depth) }) {
+    if depth > 0 and rng.chance(0.45) {
+      ops.push(:start(random_overlaps(edit rng, edge, rng.below(depth))))
+      started += 1
+      uncollected.push(started)
+    } else if not uncollected.is_empty() and rng.chance(0.4) {
+      ops.push(:collect(uncollected.remove(rng.below(uncollected.size))))
+    } else {
+      ops.push(random_store(edit rng, edge))
+    }
+  }
+
+  for child in uncollected { ops.push(:collect(child)) }
+  if rng.chance(0.05) { ops.push(:give_up) }
+  ops
+}
+
+test "families whose numbers overlap end as the plain kernel's do" {
+  set_time_limit(120s)
+  edge = each(0, 64, 4096, 1 << 24)
+  var rng = random.new(edge + each(0..500))
+  _ = compare_with_plain(random_overlaps(edit rng, edge, 3), [Schedule {}])
+}
