@@ -1,10 +1,8 @@
 // An address space of bytes, which is cheap to snapshot.
-import ./page { Page, bytes_of, page_size }
+import ./numbers { Numbers }
+import ./page { Page, bytes_of, page_size, word_size }
 import ./page_table { PageTable }
-import ./private_pages { PrivatePages }
-
-// The size of an Int or a float in memory. Both are little-endian, and needn't be aligned.
-const word_size = 8
+import ./private_pages { Draft, PrivatePages, Written }
 
 // A page's bytes are in `private` if it's there, and otherwise in `shared`.
 pub type Memory {
@@ -20,7 +18,7 @@ pub type Memory {
 
 // What a process sees in this page.
 internal spec fn Memory.contents(self, number: Size) -> Page {
-  @private.entry(number) else bytes_of(@shared.entry(number))
+  if @private.entry(number) is some(draft) { draft.bytes } else { bytes_of(@shared.entry(number)) }
 }
 
 internal spec fn Memory.byte_at(self, address: Size) -> u8 {
@@ -95,12 +93,12 @@ pub fn Memory.snapshot(edit self) -> Memory {
   claim if old @private.count == 0 { identical(@shared, old @shared) }
 
   written = @private.freeze_all()
-  for number, page in written {
+  for number, frozen in written {
     invariant every other: Size {
       _rest.has(other) or bytes_of(@shared.entry(other)) == (old self).contents(other)
     }
 
-    @shared.put(number, page)
+    @shared.put(number, frozen.page)
   }
 
   Memory { size: @size, shared: @shared, private: PrivatePages.new() }
@@ -119,7 +117,7 @@ pub fn Memory.store_byte(edit self, address: Int, value: u8) fails BadAddress {
   claim if succeeds { @byte_at(address) == value }
 
   at = @check(address, 1)
-  @page_to_write(at / page_size)[at % page_size] = value
+  @draft(at / page_size).bytes[at % page_size] = value
 }
 
 pub fn Memory.load_int(self, address: Int) -> Int fails BadAddress {
@@ -201,7 +199,7 @@ pub fn Memory.store_bytes(edit self, address: Int, bytes: [u8]) fails BadAddress
     at = start + done
     offset = at % page_size
     part = bytes[done..].first_items(page_size - offset)
-    @page_to_write(at / page_size)[offset..offset + part.size].copy_from(part)
+    @draft(at / page_size).bytes[offset..offset + part.size].copy_from(part)
     done += part.size
   }
 }
@@ -246,7 +244,9 @@ pub fn Memory.store_floats(edit self, address: Int, floats: [F64]) fails BadAddr
       @store_float(at, floats[done])  // This one lies across two pages.
       done += 1
     } else {
-      encode_floats(floats[done..done + whole], edit @page_to_write(at / page_size)[offset..])
+      edit draft = @draft(at / page_size)
+      encode_floats(floats[done..done + whole], edit draft.bytes[offset..])
+      draft.numbers.add_run(offset, whole)
       done += whole
     }
   }
@@ -267,9 +267,7 @@ simd fn encode_floats(floats: [F64], edit bytes: [u8]) {
 
 // Removes the writes made since the last snapshot, so that the kernel can look them over before it
 // puts them back as shared pages.
-internal fn Memory.take_private_pages(edit self) -> Map<Size, Frozen<Page>> {
-  @private.freeze_all()
-}
+internal fn Memory.take_private_pages(edit self) -> Map<Size, Written> { @private.freeze_all() }
 
 internal fn Memory.put_shared_page(edit self, number: Size, take page: Frozen<Page>) {
   require @private.count == 0
@@ -310,8 +308,15 @@ inline fn Memory.store_word(edit self, address: Int, word: u64) fails BadAddress
 
   at = @check(address, word_size)
   offset = at % page_size
-  if offset > page_size - word_size { return @store_bytes(at, word.le_bytes()) }
-  @page_to_write(at / page_size).store_le64(offset, word)
+  if offset > page_size - word_size {
+    @store_bytes(at, word.le_bytes())
+    @draft(at / page_size).numbers.add(offset)
+    @draft(at / page_size + 1).numbers.add(offset - page_size)
+  } else {
+    edit draft = @draft(at / page_size)
+    draft.bytes.store_le64(offset, word)
+    draft.numbers.add(offset)
+  }
 }
 
 inline fn Memory.check(self, address: Int, size: Int) -> Size fails BadAddress {
@@ -324,10 +329,13 @@ inline fn Memory.check(self, address: Int, size: Int) -> Size fails BadAddress {
 inline fn Memory.page(self, number: Size) -> read Page {
   claim result == @contents(number)
 
-  @private.get(number) else @shared.bytes(number)
+  if @private.get(number) is some(draft) { draft.bytes } else { @shared.bytes(number) }
 }
 
-inline fn Memory.page_to_write(edit self, number: Size) -> edit Page {
-  if @private.get(number) is none { @private.add(number, Box.of(@shared.bytes(number))) }
+inline fn Memory.draft(edit self, number: Size) -> edit Draft {
+  if @private.get(number) is none {
+    @private.add(number, Box.of(Draft { bytes: @shared.bytes(number), numbers: Numbers.new() }))
+  }
+
   @private.get(number) else panic("the page was just made private")
 }

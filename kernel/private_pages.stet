@@ -3,12 +3,23 @@
 //
 // Every load and store looks here, which is why this is a hash table of its own. A store through
 // std's Map took three times as long.
+import ./numbers { Numbers }
 import ./page { Page }
 
 const first_capacity = 8
 const golden_ratio: u64 = 0x9e37_79b9_7f4a_7c15
 
-type Slot { number: Size = 0, page: Box<Page>? = none }
+// A private page, with the numbers that have been stored in it.
+internal data Draft { bytes: Page, numbers: Numbers }
+
+// The same, once it's ready to be shared.
+internal data Written { page: Frozen<Page>, numbers: Frozen<Numbers> }
+
+internal spec fn Written.draft(self) -> Draft {
+  Draft { bytes: @page.value, numbers: @numbers.value }
+}
+
+type Slot { number: Size = 0, page: Box<Draft>? = none }
 
 // At most half of the slots are in use. `places` says which slot has each page.
 internal type PrivatePages {
@@ -42,7 +53,7 @@ spec fn is_on_the_way(from: Int, passed: Int, to: Int) -> Bool {
 }
 
 // The page that the table has under this number.
-internal spec fn PrivatePages.entry(self, number: Size) -> Page? {
+internal spec fn PrivatePages.entry(self, number: Size) -> Draft? {
   if @places.get(number) is some(at) and @slots.get(at) is some(slot) and slot.page is some(page) {
     page.value
   } else {
@@ -91,7 +102,7 @@ inline fn PrivatePages.slot_of(self, number: Size) -> Size {
   at
 }
 
-internal inline fn PrivatePages.get(self, number: Size) -> edit Page? {
+internal inline fn PrivatePages.get(self, number: Size) -> edit Draft? {
   if @count == 0 { return none }
   edit page = try @slots[@slot_of(number)].page
   page.value
@@ -103,7 +114,7 @@ internal fn PrivatePages.numbers(self) -> List<Size> {
   @slots.filter_map(slot => if slot.page is none { none } else { slot.number })
 }
 
-internal fn PrivatePages.add(edit self, number: Size, take page: Box<Page>) {
+internal fn PrivatePages.add(edit self, number: Size, take page: Box<Draft>) {
   claim @entry(number) == page.value and @count == old @count + 1
   claim every other: Size { other == number or @entry(other) == (old self).entry(other) }
 
@@ -111,7 +122,7 @@ internal fn PrivatePages.add(edit self, number: Size, take page: Box<Page>) {
   @insert(number, page)
 }
 
-fn PrivatePages.insert(edit self, number: Size, take page: Box<Page>) {
+fn PrivatePages.insert(edit self, number: Size, take page: Box<Draft>) {
   claim @entry(number) == page.value and @count == old @count + 1
   claim every other: Size { other == number or @entry(other) == (old self).entry(other) }
 
@@ -143,18 +154,18 @@ fn PrivatePages.grow(edit self) {
 }
 
 // Removes all the pages, and returns them by their numbers, ready to be shared.
-internal fn PrivatePages.freeze_all(edit self) -> Map<Size, Frozen<Page>> {
+internal fn PrivatePages.freeze_all(edit self) -> Map<Size, Written> {
   claim @count == 0 and every number: Size { @entry(number) is none }
   claim result.size == old @count
   claim every number: Size {
     if result.get(number) is some(page) {
-      (old self).entry(number) == page.value
+      (old self).entry(number) == page.draft()
     } else {
       (old self).entry(number) is none
     }
   }
 
-  var frozen = Map<Size, Frozen<Page>>()
+  var frozen = Map<Size, Written>()
   if @count == 0 { return frozen }
 
   PrivatePages { slots, .. } = replace(edit self, PrivatePages.new())
@@ -162,13 +173,18 @@ internal fn PrivatePages.freeze_all(edit self) -> Map<Size, Frozen<Page>> {
     invariant frozen.size == in_use((old @slots)[..at])
     invariant every number: Size {
       if frozen.get(number) is some(page) {
-        (old self).entry(number) == page.value and (old @places)[number] < at
+        (old self).entry(number) == page.draft() and (old @places)[number] < at
       } else {
         not ((old @places).get(number) is some(place) and place < at)
       }
     }
 
-    if slot.page is some(page) { frozen[slot.number] = Frozen.of(page.value) }
+    if slot.page is some(page) {
+      frozen[slot.number] = Written {
+        page: Frozen.of(page.bytes),
+        numbers: Frozen.of(page.numbers),
+      }
+    }
   }
 
   frozen
