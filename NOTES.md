@@ -1,10 +1,11 @@
 # Notes
 
 ## Open questions about the spec
-- **Is the byte really the unit?** Taken literally. So if two children change *different* bytes of
-  one 8-byte number, both changes merge, and the number is one that neither wrote: 1 and 256, each
-  stored over 0, give 257. It's the same number on every run. Give each child its own numbers to
-  write. The alternative is to count all 8 bytes of a changed Int or float as changed.
+- **Is a number that a parent stored before its last meeting still a number?** Taken not to be, when
+  the parent's writes are judged: only those that it has stored since that meeting count whole. So if
+  it stores an Int, starts a child, and then each changes a different byte of the Int by
+  `store_byte`, both merge, as they would in an input. At its own return, every number that it has
+  stored or merged is judged.
 
 ## Rules that must always hold
 1. The same program and inputs give identical memory and output under every schedule. If the run
@@ -19,6 +20,10 @@
 8. A child that faults is never merged, and the parent that collects it is always asked whether to
    recover.
 9. A step that fails ends its process with that fault.
+10. Two children that change the same number to different values always cause a conflict that names
+    both, however deep in their families it was stored.
+11. Children whose stores cover separate bytes never conflict with each other, however close those
+    are.
 
 ## Other rules
 - Rule 1 doesn't cover a panic, which ends the whole program. The schedule decides which of two
@@ -27,7 +32,7 @@
 - Two children of one parent compete only if their lives overlap. A child that starts after another
   was collected has seen that one's work, and may overwrite it.
 - A child that faulted competes with nobody.
-- A write of the old value doesn't count as a change.
+- A write of the old value doesn't count as a change, unless it's to a byte of a number that changed.
 - A refused child still competes with its siblings, so of three children that give a byte three
   values, every pair is named.
 - A conflict is found when the later of the two children is collected. So a parent that doesn't
@@ -35,8 +40,8 @@
 - The parent's own writes count as they stand at each of its starts and collects, even of a child
   that faulted. A child's count as they stand when it returns, and include what it merged from its
   own children.
-- A conflict gives one byte for each rival, the lowest at which the two compete. If the parent gave
-  that byte several values, it's the latest that differs from the child's.
+- A conflict gives one byte for each rival, the lowest that both count as changed, to different
+  values. If the parent gave that byte several values, it's the latest that differs from the child's.
 - A collected child's output is kept even if it faulted or conflicts. An uncollected child's is lost.
 - Nothing limits a process's steps, and a step can't be interrupted. A process that loops forever
   hangs the run.

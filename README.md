@@ -87,8 +87,14 @@ give your Program a `recover(edit self, fault: Fault) -> Bool` that returns true
 A panic in a step isn't a fault. It ends the whole program, and if several processes would panic, the
 schedule decides which does.
 
-**Merging goes by bytes, so give each child its own numbers to write.** If two change different
-bytes of one number, that's no conflict, and the result is a mix of the two.
+**A number competes as a whole.** A number is the 8 bytes of one Int or float that a process stored,
+at any address, and `store_floats` stores one for each float. If any of its bytes ends up different,
+all 8 count as changed, so two children that store 1 and 256 over 0 conflict. A merge passes on the
+numbers that changed, and they're still whole when they meet the grandparent's other children. Each
+is judged by itself, even if it overlaps another, and one that ends up as it was competes with nobody.
+
+Other bytes count one at a time, so don't store a number by `store_bytes`. How the inputs were stored
+doesn't matter.
 
 ## Costs
 A snapshot takes constant time. A process copies a page of 4 KiB when it first writes to it, and only

@@ -2,20 +2,9 @@
 //
 // Comparing a child's bytes with the parent's present ones wouldn't be enough. That can't say whose
 // value is there, and it misses a sibling's that has since been overwritten or was itself refused.
+import ./changes { Changes, new_value }
 import ./page { page_size }
 import ./page_change { PageChange, Summary }
-
-// The pages that a process changed, by their numbers.
-internal type Changes = Map<Size, PageChange>
-
-// The value that these changes give a byte, if they change it.
-internal spec fn new_value(changes: Changes, address: Size) -> u8? {
-  if changes.get(address / page_size) is some(change) {
-    change.new_value(address % page_size)
-  } else {
-    none
-  }
-}
 
 // An author is a child's number, which counts from 1, or else this.
 internal const the_parent = 0

@@ -1,9 +1,11 @@
 import ./page { zeros }
+import ./page_change { Edges }
+import ./private_pages { Written }
 
 fn change_to(value: u8) -> PageChange {
   var page = zeros
   page[0] = value
-  PageChange.between(none, Frozen.of(page)) else panic("0 is no change")
+  PageChange.between(none, Written { page: Frozen.of(page) }, Edges {}) else panic("0 is no change")
 }
 
 test "a steady turnover of children needs no more room" {

@@ -18,7 +18,11 @@ pub type Memory {
 
 // What a process sees in this page.
 internal spec fn Memory.contents(self, number: Size) -> Page {
-  if @private.entry(number) is some(draft) { draft.bytes } else { bytes_of(@shared.entry(number)) }
+  if @private.entry(number) is some(draft) {
+    draft.bytes.value
+  } else {
+    bytes_of(@shared.entry(number))
+  }
 }
 
 internal spec fn Memory.byte_at(self, address: Size) -> u8 {
@@ -246,7 +250,7 @@ pub fn Memory.store_floats(edit self, address: Int, floats: [F64]) fails BadAddr
     } else {
       edit draft = @draft(at / page_size)
       encode_floats(floats[done..done + whole], edit draft.bytes[offset..])
-      draft.numbers.add_run(offset, whole)
+      draft.numbers.add_run(offset, offset + whole * word_size)
       done += whole
     }
   }
@@ -329,12 +333,12 @@ inline fn Memory.check(self, address: Int, size: Int) -> Size fails BadAddress {
 inline fn Memory.page(self, number: Size) -> read Page {
   claim result == @contents(number)
 
-  if @private.get(number) is some(draft) { draft.bytes } else { @shared.bytes(number) }
+  if @private.get(number) is some(draft) { draft.bytes.value } else { @shared.bytes(number) }
 }
 
 inline fn Memory.draft(edit self, number: Size) -> edit Draft {
   if @private.get(number) is none {
-    @private.add(number, Box.of(Draft { bytes: @shared.bytes(number), numbers: Numbers.new() }))
+    @private.add(number, Draft { bytes: Box.of(@shared.bytes(number)), numbers: Numbers.new() })
   }
 
   @private.get(number) else panic("the page was just made private")

@@ -12,7 +12,8 @@ fn written(base: Page, writes: [Write]) -> Page {
 }
 
 fn change_of(before: Page, after: Page) -> PageChange? {
-  PageChange.between(if before == zeros { none } else { Frozen.of(before) }, Frozen.of(after))
+  latest = Written { page: Frozen.of(after) }
+  PageChange.between(if before == zeros { none } else { Frozen.of(before) }, latest, Edges {})
 }
 
 test "a change to any one byte is noticed, clashes there and is applied" {

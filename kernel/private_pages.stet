@@ -10,16 +10,16 @@ const first_capacity = 8
 const golden_ratio: u64 = 0x9e37_79b9_7f4a_7c15
 
 // A private page, with the numbers that have been stored in it.
-internal data Draft { bytes: Page, numbers: Numbers }
+internal data Draft { bytes: Box<Page>, numbers: Numbers }
 
 // The same, once it's ready to be shared.
-internal data Written { page: Frozen<Page>, numbers: Frozen<Numbers> }
+internal data Written { page: Frozen<Page>, numbers: Numbers = Numbers.new() }
 
 internal spec fn Written.draft(self) -> Draft {
-  Draft { bytes: @page.value, numbers: @numbers.value }
+  Draft { bytes: Box.of(@page.value), numbers: @numbers }
 }
 
-type Slot { number: Size = 0, page: Box<Draft>? = none }
+type Slot { number: Size = 0, page: Draft? = none }
 
 // At most half of the slots are in use. `places` says which slot has each page.
 internal type PrivatePages {
@@ -55,7 +55,7 @@ spec fn is_on_the_way(from: Int, passed: Int, to: Int) -> Bool {
 // The page that the table has under this number.
 internal spec fn PrivatePages.entry(self, number: Size) -> Draft? {
   if @places.get(number) is some(at) and @slots.get(at) is some(slot) and slot.page is some(page) {
-    page.value
+    page
   } else {
     none
   }
@@ -104,8 +104,7 @@ inline fn PrivatePages.slot_of(self, number: Size) -> Size {
 
 internal inline fn PrivatePages.get(self, number: Size) -> edit Draft? {
   if @count == 0 { return none }
-  edit page = try @slots[@slot_of(number)].page
-  page.value
+  try @slots[@slot_of(number)].page
 }
 
 internal fn PrivatePages.numbers(self) -> List<Size> {
@@ -114,16 +113,16 @@ internal fn PrivatePages.numbers(self) -> List<Size> {
   @slots.filter_map(slot => if slot.page is none { none } else { slot.number })
 }
 
-internal fn PrivatePages.add(edit self, number: Size, take page: Box<Draft>) {
-  claim @entry(number) == page.value and @count == old @count + 1
+internal fn PrivatePages.add(edit self, number: Size, take page: Draft) {
+  claim @entry(number) == page and @count == old @count + 1
   claim every other: Size { other == number or @entry(other) == (old self).entry(other) }
 
   if 2 * (@count + 1) > @slots.size { @grow() }
   @insert(number, page)
 }
 
-fn PrivatePages.insert(edit self, number: Size, take page: Box<Draft>) {
-  claim @entry(number) == page.value and @count == old @count + 1
+fn PrivatePages.insert(edit self, number: Size, take page: Draft) {
+  claim @entry(number) == page and @count == old @count + 1
   claim every other: Size { other == number or @entry(other) == (old self).entry(other) }
 
   at = @slot_of(number)
@@ -180,10 +179,7 @@ internal fn PrivatePages.freeze_all(edit self) -> Map<Size, Written> {
     }
 
     if slot.page is some(page) {
-      frozen[slot.number] = Written {
-        page: Frozen.of(page.bytes),
-        numbers: Frozen.of(page.numbers),
-      }
+      frozen[slot.number] = Written { page: Frozen.of(page.bytes.value), numbers: page.numbers }
     }
   }
 

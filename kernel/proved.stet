@@ -1,7 +1,8 @@
 // Laws about several calls. This file is only here for its proofs, and nothing imports it.
 import ./address_space { AddressSpace }
+import ./changes { Changes }
 import ./fault { Fault, GaveUp, Problem }
-import ./history { Changes, Collision, Write }
+import ./history { Collision, Write }
 import ./memory { BadAddress }
 import ./program { Process, Program }
 import ./runner { Runner }

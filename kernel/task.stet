@@ -3,8 +3,9 @@
 // A task reads nothing but its own fields, and the only thing that it's given from outside is the
 // report of the child that it asked for.
 import ./address_space { AddressSpace }
+import ./changes { Changes, new_value }
 import ./fault { Clash, Fault, GaveUp, Problem }
-import ./history { Changes, Collision, Write, new_value, the_parent }
+import ./history { Collision, Write, the_parent }
 import ./memory { BadAddress }
 import ./pid { Pid }
 import ./program { Call, Process, Program }

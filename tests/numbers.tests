@@ -85,6 +85,36 @@ test "numbers that overlap are judged apart" {
     == List.filled_by(memory_size, at => u8(if at is 0 | 9 { 1 } else { 0 }))
 }
 
+test "a child's number is judged at its return, whatever meetings it has after the store" {
+  first: List<Op> = [:store_int(4092, 0), :start([]), :collect(1), :store(4092, 1)]
+  (_, fault) = ending_of(two_children(first, [:store(4099, 1)]))
+  expect fault == "conflict at byte 4099: process 1.1 wrote 0 and process 1.2 wrote 1"
+}
+
+test "a parent's number is judged only at the next meeting, and an input's never is" {
+  var inputs = Memory.new(memory_size)
+  inputs.store_int(8, 1)
+  ops: List<Op> = [
+    :store_int(0, 1),
+    :start([:store(1, 1), :store(9, 1)]),
+    :store(0, 2),
+    :store(8, 2),
+    :collect(1),
+  ]
+  (memory, fault) = ending_of(ops, inputs)
+  expect fault is none and memory.load_int(0) == 258 and memory.load_int(8) == 258
+}
+
+test "each float of a long run is judged by itself" {
+  address = each(0, 3)
+  changed = address + 8 * each(1, 7, 511, 512, 999)
+  floats = List.filled_by(1000, i => if address + 8 * i == changed { 2.0 } else { 0.0 })
+  offset = each(-1, 0, 7, 8)
+  (_, fault) =
+    ending_of(two_children([:store_floats(address, floats)], [:store(changed + offset, 1)]))
+  expect (fault is not none) == (0 <= offset < 8)
+}
+
 type Way = int | float | floats
 
 // A child that flips one bit of a number, either itself or through `depth` generations.
