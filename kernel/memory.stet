@@ -1,5 +1,5 @@
 // An address space of bytes, which is cheap to snapshot.
-import ./numbers { Numbers }
+import ./numbers { Numbers, Start, is_in_run }
 import ./page { Page, bytes_of, page_size, word_size }
 import ./page_table { PageTable }
 import ./private_pages { Draft, PrivatePages, Written }
@@ -27,6 +27,34 @@ internal spec fn Memory.contents(self, number: Size) -> Page {
 
 internal spec fn Memory.byte_at(self, address: Size) -> u8 {
   @contents(address / page_size)[address % page_size]
+}
+
+// Whether a number has been stored since the last snapshot, starting here in this page.
+internal spec fn Memory.has_number(self, page: Size, start: Start) -> Bool {
+  @private.entry(page) is some(draft) and draft.numbers.has(start)
+}
+
+// Whether this has `earlier`'s numbers, and `count` more that lie end to end from `address`.
+internal spec fn Memory.has_more_numbers(self, earlier: Memory, address: Int, count: Int) -> Bool {
+  every page: Size {
+    every start: Start {
+      @has_number(page, start)
+        == (earlier.has_number(page, start)
+          or is_in_run(page * page_size + start, address, address + count * word_size))
+    }
+  }
+}
+
+// Whether a byte isn't what these pages have there.
+internal spec fn Memory.differs_from(self, before: PageTable, address: Int) -> Bool {
+  address >= 0
+    and Size.of(address / page_size) is some(page)
+    and @contents(page)[address % page_size] != bytes_of(before.entry(page))[address % page_size]
+}
+
+// Whether that's so of any byte of the number at this address.
+internal spec fn Memory.number_differs_from(self, before: PageTable, first: Int) -> Bool {
+  any address in first..first + word_size { @differs_from(before, address) }
 }
 
 // The 8 bytes from this address on, as a little-endian number.
@@ -118,7 +146,9 @@ pub fn Memory.load_byte(self, address: Int) -> u8 fails BadAddress {
 pub fn Memory.store_byte(edit self, address: Int, value: u8) fails BadAddress {
   claim fails == not @has_room(address, 1)
   claim if fails { identical(self, old self) } else { @is_kept_outside(old self, address, 1) }
-  claim if succeeds { @byte_at(address) == value }
+  claim if succeeds {
+    @byte_at(address) == value and @has_more_numbers(old self, address, 0)
+  }
 
   at = @check(address, 1)
   @draft(at / page_size).bytes[at % page_size] = value
@@ -140,6 +170,7 @@ pub fn Memory.store_int(edit self, address: Int, value: Int) fails BadAddress {
   }
 
   claim if succeeds { Int.wrap(@word_at(address)) == value }
+  claim if succeeds { @has_more_numbers(old self, address, 1) }
 
   @store_word(address, u64.wrap(value))
 }
@@ -161,6 +192,7 @@ pub fn Memory.store_float(edit self, address: Int, value: F64) fails BadAddress 
   }
 
   claim if succeeds { @word_at(address) == value.bits() }
+  claim if succeeds { @has_more_numbers(old self, address, 1) }
 
   @store_word(address, value.bits())
 }
@@ -194,11 +226,14 @@ pub fn Memory.store_bytes(edit self, address: Int, bytes: [u8]) fails BadAddress
     every i in 0..bytes.size { @byte_at(address + i) == bytes[i] }
   }
 
+  claim @has_more_numbers(old self, address, 0)
+
   start = @check(address, bytes.size)
   var done = 0
   while done < bytes.size {
     invariant 0 <= done <= bytes.size and @is_kept_outside(old self, start, done)
     invariant every i in 0..done { @byte_at(start + i) == bytes[i] }
+    invariant @has_more_numbers(old self, start, 0)
 
     at = start + done
     offset = at % page_size
@@ -236,10 +271,13 @@ pub fn Memory.store_floats(edit self, address: Int, floats: [F64]) fails BadAddr
     @is_kept_outside(old self, address, floats.size * word_size)
   }
 
+  claim if succeeds { @has_more_numbers(old self, address, floats.size) }
+
   start = @check(address, floats.size * word_size)
   var done = 0
   while done < floats.size {
     invariant 0 <= done <= floats.size and @is_kept_outside(old self, start, done * word_size)
+    invariant @has_more_numbers(old self, start, done)
 
     at = start + done * word_size
     offset = at % page_size
@@ -309,18 +347,32 @@ inline fn Memory.store_word(edit self, address: Int, word: u64) fails BadAddress
   }
 
   claim if succeeds { @word_at(address) == word }
+  claim if succeeds { @has_more_numbers(old self, address, 1) }
 
   at = @check(address, word_size)
   offset = at % page_size
   if offset > page_size - word_size {
     @store_bytes(at, word.le_bytes())
-    @draft(at / page_size).numbers.add(offset)
-    @draft(at / page_size + 1).numbers.add(offset - page_size)
+    @note_number(at / page_size, offset)
+    @note_number(at / page_size + 1, offset - page_size)
   } else {
     edit draft = @draft(at / page_size)
     draft.bytes.store_le64(offset, word)
     draft.numbers.add(offset)
   }
+}
+
+fn Memory.note_number(edit self, number: Size, start: Start) {
+  claim @has_same_bytes(old self) and identical(@shared, old @shared)
+  claim every other: Size {
+    other == number or @private.entry(other) == (old @private).entry(other)
+  }
+
+  claim every other: Start {
+    @has_number(number, other) == ((old self).has_number(number, other) or other == start)
+  }
+
+  @draft(number).numbers.add(start)
 }
 
 inline fn Memory.check(self, address: Int, size: Int) -> Size fails BadAddress {

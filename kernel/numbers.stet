@@ -22,6 +22,7 @@ internal type Surroundings = [u64; lines_per_page + 2]
 // Most pages get one number, or a run of them that lie end to end, as those from `first` to `end`
 // do. Only the `others` take room. With a bit for every number, the benchmark took 40% longer.
 internal type Numbers { first: Start = 0, end: End = 0, others: Box<Starts>? = none }
+  claim is_run(@first, @end)
 
 // Whether a number starts here.
 internal spec fn Numbers.has(self, start: Int) -> Bool {
@@ -32,6 +33,8 @@ internal spec fn Numbers.has(self, start: Int) -> Bool {
 internal spec fn Numbers.covers(self, at: Int) -> Bool {
   any start in at - word_size + 1..=at { @has(start) }
 }
+
+spec fn is_run(first: Int, end: Int) -> Bool { first <= end and (end - first) % word_size == 0 }
 
 // Whether one of the numbers that lie end to end from `first` to `end` starts here.
 internal spec fn is_in_run(start: Int, first: Int, end: Int) -> Bool {
@@ -44,11 +47,27 @@ internal spec fn is_marked(rows: [u64], at: Int) -> Bool {
     and has_bit(rows[(at + line_size) / line_size], (at + line_size) % line_size)
 }
 
-internal fn Numbers.new() -> Numbers { Numbers {} }
+spec fn has_bit_of_two(low: u64, high: u64, k: Int) -> Bool {
+  if k < 64 { has_bit(low, k) } else { has_bit(high, k - 64) }
+}
 
-internal fn Numbers.is_empty(self) -> Bool { @first == @end and @others is none }
+internal fn Numbers.new() -> Numbers {
+  claim every start: Int { not result.has(start) }
+
+  Numbers {}
+}
+
+internal fn Numbers.is_empty(self) -> Bool {
+  claim if result {
+    every start: Int { not @has(start) }
+  }
+
+  @first == @end and @others is none
+}
 
 internal inline fn Numbers.add(edit self, start: Start) {
+  claim every other: Int { @has(other) == ((old self).has(other) or other == start) }
+
   if not @join(start, start + word_size) {
     at = start + line_size
     @edit_others()[at / line_size] |= u64(1) << (at % line_size)
@@ -57,10 +76,17 @@ internal inline fn Numbers.add(edit self, start: Start) {
 
 // Adds the numbers that lie end to end between these two.
 internal fn Numbers.add_run(edit self, first: Start, end: End) {
+  proved require is_run(first, end)
+  claim every start: Int {
+    @has(start) == ((old self).has(start) or is_in_run(start, first, end))
+  }
+
   if not @join(first, end) { Numbers { first, end }.add_to(edit @edit_others()) }
 }
 
 internal fn Numbers.add_all(edit self, other: Numbers) {
+  claim every start: Int { @has(start) == ((old self).has(start) or other.has(start)) }
+
   if other.others is not none or not @join(other.first, other.end) {
     other.add_to(edit @edit_others())
   }
@@ -68,6 +94,11 @@ internal fn Numbers.add_all(edit self, other: Numbers) {
 
 // Makes a run of numbers part of this one. Returns false if they wouldn't lie end to end.
 inline fn Numbers.join(edit self, first: Start, end: End) -> Bool {
+  proved require is_run(first, end)
+  claim every start: Int {
+    @has(start) == ((old self).has(start) or (result and is_in_run(start, first, end)))
+  }
+
   if @first == @end {
     @first = first
     @end = end
@@ -88,6 +119,10 @@ inline fn Numbers.edit_others(edit self) -> edit Starts {
 
 // Sets the bit of each number.
 inline fn Numbers.add_to(self, edit starts: Starts) {
+  claim every start: Int {
+    is_marked(starts, start) == (is_marked(old starts, start) or @has(start))
+  }
+
   if @others is some(others) {
     for row in 0..starts.size { starts[row] |= others[row] }
   }
@@ -98,34 +133,85 @@ inline fn Numbers.add_to(self, edit starts: Starts) {
 }
 
 inline fn Numbers.starts_in(self, row: Row) -> u64 {
+  claim every k in 0..64 { has_bit(result, k) == @has((row - 1) * line_size + k) }
+
   if @others is some(others) { @run_in(row) | others[row] } else { @run_in(row) }
 }
 
 inline fn Numbers.run_in(self, row: Row) -> u64 {
+  claim every k in 0..64 {
+    has_bit(result, k) == is_in_run((row - 1) * line_size + k, @first, @end)
+  }
+
   from = (row - 1) * line_size
   every_eighth = u64(0x0101_0101_0101_0101) << ((@first + word_size) % word_size)
   every_eighth & bits_from(@first - from) & ~bits_from(@end - from)
 }
 
 inline fn bits_from(first: Int) -> u64 {
+  claim every k in 0..64 { has_bit(result, k) == (k >= first) }
+
   if first >= 64 { 0 } else { u64.max_value() <<% max(first, 0) }
 }
 
 // Returns just the numbers that have one of these bytes.
 internal simd fn Numbers.with_any_of(self, bytes: Surroundings) -> Numbers {
+  claim every start: Int {
+    result.has(start)
+      == (@has(start) and any at in start..start + word_size { is_marked(bytes, at) })
+  }
+
   var kept = no_starts, dropped: u64 = 0
   @add_to(edit kept)
+  spec all = kept
   for row in 0..kept.size {
+    invariant every later in row..kept.size { kept[later] == all[later] }
+    invariant every done in 0..row {
+      kept[done] == all[done] & starts_over(bytes[done], bytes[done + 1])
+    }
+
+    invariant if dropped == 0 {
+      every done in 0..row { kept[done] == all[done] }
+    }
+
     wanted = starts_over(bytes[row], bytes[row + 1])
     dropped |= kept[row] & ~wanted
     kept[row] &= wanted
   }
 
+  prove every start: Int {
+    is_marked(kept, start)
+      == (@has(start) and any at in start..start + word_size { is_marked(bytes, at) })
+  } by {
+    if -line_size <= start < page_size { starts_over_is(bytes, start) }
+  }
+
   if dropped == 0 { self } else { Numbers { others: Box.of(kept) } }
+}
+
+proof fn starts_over_is(bytes: Surroundings, start: Int) {
+  spec row = (start + line_size) / line_size
+
+  require -line_size <= start < page_size
+
+  claim has_bit(starts_over(bytes[row], bytes[row + 1]), (start + line_size) % line_size)
+    == any at in start..start + word_size { is_marked(bytes, at) }
+
+  prove every at in start..start + word_size {
+    is_marked(bytes, at) == has_bit_of_two(bytes[row], bytes[row + 1], at - (row - 1) * line_size)
+  }
+
+  prove every k in 0..128 {
+    is_marked(bytes, (row - 1) * line_size + k) == has_bit_of_two(bytes[row], bytes[row + 1], k)
+  }
 }
 
 // Where in a line a number could start to have one of these bytes, of that line or the next.
 inline fn starts_over(line: u64, next: u64) -> u64 {
+  claim every k in 0..64 {
+    has_bit(result, k) == any at in k..k + word_size { has_bit_of_two(line, next, at) }
+  }
+
   var starts = line
   for k in 1..word_size { starts |= (line >> k) | (next <<% (64 - k)) }
   starts
@@ -133,21 +219,38 @@ inline fn starts_over(line: u64, next: u64) -> u64 {
 
 // Returns a bit for each byte of this line that's part of a number.
 internal inline fn Numbers.bytes_in(self, line: Line) -> u64 {
+  claim every k in 0..64 { has_bit(result, k) == @covers(line * line_size + k) }
+
   bytes_under(@starts_in(line), @starts_in(line + 1))
 }
 
 // Returns a bit for each line that has part of a number.
 internal simd fn Numbers.lines(self) -> u64 {
+  claim every at in 0..page_size {
+    if @covers(at) { has_bit(result, at / line_size) }
+  }
+
   var starts = no_starts
   @add_to(edit starts)
   masks.bitmask_x64(line => starts[line + 1] | reaching_on(starts[line]) != 0)
 }
 
 // Those of a line's starts whose numbers reach into the next line.
-inline fn reaching_on(starts: u64) -> u64 { starts >> (line_size - word_size + 1) }
+inline fn reaching_on(starts: u64) -> u64 {
+  claim every k in line_size - word_size + 1..64 {
+    if has_bit(starts, k) { result != 0 }
+  }
+
+  starts >> (line_size - word_size + 1)
+}
 
 // The bytes of a line that are part of numbers with these starts, in the line before or that line.
 inline fn bytes_under(previous: u64, line: u64) -> u64 {
+  claim every k in 0..64 {
+    has_bit(result, k)
+      == any start in k - word_size + 1..=k { has_bit_of_two(previous, line, start + 64) }
+  }
+
   var bytes = line
   for k in 1..word_size { bytes |= (line <<% k) | (previous >> (64 - k)) }
   bytes
@@ -155,5 +258,9 @@ inline fn bytes_under(previous: u64, line: u64) -> u64 {
 
 // Whether a number reaches in from the page before, or out into the next.
 internal fn Numbers.crosses_an_edge(self) -> Bool {
+  claim result or every start: Int {
+    if @has(start) { 0 <= start <= page_size - word_size }
+  }
+
   @starts_in(0) != 0 or reaching_on(@starts_in(lines_per_page)) != 0
 }
