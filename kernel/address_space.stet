@@ -25,6 +25,15 @@ internal type AddressSpace {
   claim every method { identical(@origin, old @origin) }
   claim every pub method except [fork, collect, discard] { identical(@touched, old @touched) }
 
+  // A number is never forgotten.
+  claim every method {
+    every page: Size {
+      every start: Start {
+        if (old self).has_number(page, start) { @has_number(page, start) }
+      }
+    }
+  }
+
   // Between meetings, nothing changes what a child missed.
   claim every pub method except [fork, collect, discard] {
     identical(@history, old @history) and identical(@memory.shared, old @memory.shared)
@@ -42,6 +51,22 @@ internal spec fn AddressSpace.has_number(self, page: Size, start: Start) -> Bool
 
 spec fn has_number_in(pages: Map<Size, Written>, page: Size, start: Start) -> Bool {
   pages.get(page) is some(written) and written.numbers.has(start)
+}
+
+// Whether it has the number at this address in each page that it lies on.
+internal spec fn AddressSpace.has_whole_number(self, address: Int) -> Bool {
+  every page: Size {
+    every start: Start {
+      if page * page_size + start == address { @has_number(page, start) }
+    }
+  }
+}
+
+// Whether it has the number at this address, and that isn't what the process started with.
+internal spec fn AddressSpace.changed_whole_number(self, address: Size) -> Bool {
+  @has_whole_number(address) and any at: Size {
+    address <= at < address + word_size and @memory.byte_at(at) != @original_byte(at)
+  }
 }
 
 // Whether it has that number, and some byte of it isn't the one that the process started with.
@@ -135,10 +160,14 @@ internal inline fn AddressSpace.store_byte(edit self, address: Int, value: u8) f
 }
 
 internal inline fn AddressSpace.store_int(edit self, address: Int, value: Int) fails BadAddress {
+  claim if succeeds { @has_whole_number(address) }
+
   @memory.store_int(address, value)
 }
 
 internal inline fn AddressSpace.store_float(edit self, address: Int, value: F64) fails BadAddress {
+  claim if succeeds { @has_whole_number(address) }
+
   @memory.store_float(address, value)
 }
 
@@ -148,6 +177,10 @@ internal inline fn AddressSpace.store_bytes(edit self, address: Int, bytes: [u8]
 
 internal inline fn AddressSpace.store_floats(edit self, address: Int, floats: [F64])
     fails BadAddress {
+  claim if succeeds {
+    every i in 0..floats.size { @has_whole_number(address + i * word_size) }
+  }
+
   @memory.store_floats(address, floats)
 }
 

@@ -1,18 +1,46 @@
 // Laws about several calls. This file is only here for its proofs, and nothing imports it.
 import ./address_space { AddressSpace }
-import ./changes { Changes }
+import ./changes { Changes, new_value }
 import ./fault { Fault, GaveUp, Problem }
 import ./history { Collision, Write }
 import ./memory { BadAddress }
+import ./numbers { Start }
+import ./page { page_size, word_size }
 import ./program { Process, Program }
 import ./runner { Runner }
 import ./task { Report, Task }
 
-// What a parent can do between collecting one child and another.
-internal type Act = store(Int, List<u8>) | start | collect(Size, Changes) | discard(Size)
+internal type Value = byte(u8) | bytes(List<u8>) | int(Int) | float(F64) | floats(List<F64>)
 
-// Two uncollected children that changed a byte to different values always collide, whether or not
-// the first is merged, and whatever their parent does before it collects the second.
+// Any one of a process's stores.
+internal data Store { address: Int, value: Value }
+
+fn Store.make(self, edit space: AddressSpace) fails BadAddress {
+  match @value {
+    :byte(byte) => space.store_byte(@address, byte)
+    :bytes(bytes) => space.store_bytes(@address, bytes)
+    :int(int) => space.store_int(@address, int)
+    :float(float) => space.store_float(@address, float)
+    :floats(floats) => space.store_floats(@address, floats)
+  }
+}
+
+spec fn Store.covers(self, address: Int) -> Bool {
+  size = match @value {
+    :byte(_) => 1
+    :bytes(bytes) => bytes.size
+    :int(_) | :float(_) => 8
+    :floats(floats) => 8 * floats.size
+  }
+
+  @address <= address < @address + size
+}
+
+// What a parent can do between collecting one child and another.
+internal type Act = store(Store) | start | collect(Size, Changes) | discard(Size)
+
+// Two uncollected children that changed a byte or a number to different values always collide,
+// whether or not the first is merged, and whatever their parent does before it collects the second.
 internal fn collect_two(
   edit parent: AddressSpace,
   first: Size,
@@ -31,6 +59,19 @@ internal fn collect_two(
     }
   }
 
+  claim every address: Size {
+    if first_space.changed_whole_number(address) and second_space.changed_whole_number(address) {
+      every at: Size {
+        if address <= at < address + word_size
+            and first_space.memory.byte_at(at) != second_space.memory.byte_at(at) {
+          result.any(collision => collision.rival == first)
+        }
+      }
+    }
+  }
+
+  proof counts_whole(first_space)
+  proof counts_whole(second_space)
   spec returned = first_space
   _ = parent.collect(first, first_space.into_changes())
   for act in meanwhile {
@@ -42,7 +83,7 @@ internal fn collect_two(
     }
 
     match act {
-      :store(address, bytes) => parent.store_bytes(address, bytes) catch _ {}
+      :store(store) => store.make(edit parent) catch _ {}
       :start => _ = parent.fork()
       :collect(other, changes) => if other != second { _ = parent.collect(other, copy changes) }
       :discard(other) => if other != second { parent.discard(other) }
@@ -50,6 +91,97 @@ internal fn collect_two(
   }
 
   parent.collect(second, second_space.into_changes())
+}
+
+// Every byte of a number that was changed counts as changed.
+proof fn counts_whole(space: AddressSpace) {
+  claim every address: Size {
+    every at: Size {
+      if space.changed_whole_number(address) and address <= at < address + word_size {
+        space.changed_byte(at) == space.memory.byte_at(at)
+      }
+    }
+  } by {
+    counts_byte(space, address, at)
+  }
+}
+
+proof fn counts_byte(space: AddressSpace, address: Size, at: Size) {
+  require space.changed_whole_number(address) and address <= at < address + word_size
+  claim space.changed_byte(at) == space.memory.byte_at(at)
+
+  prove space.changed_number(at / page_size, address - at / page_size * page_size)
+}
+
+// A number that a child changed becomes its parent's by a merge, and so on up to any height.
+internal fn pass_up(
+  edit parent: AddressSpace,
+  child: Size,
+  take space: AddressSpace,
+) -> List<Collision> {
+  require parent.history.is_uncollected(child)
+  claim every address: Size {
+    if result.is_empty() and space.changed_whole_number(address) {
+      parent.has_whole_number(address) and every at: Size {
+        if address <= at < address + word_size {
+          parent.memory.byte_at(at) == space.memory.byte_at(at)
+        }
+      }
+    }
+  }
+
+  proof counts_whole(space)
+  parent.collect(child, space.into_changes())
+}
+
+// Two children whose stores cover separate bytes never collide with each other.
+internal fn collect_apart(
+  edit parent: AddressSpace,
+  first_stores: [Store],
+  second_stores: [Store],
+) -> (Size, List<Collision>) {
+  claim every found in result.1 {
+    if found.rival == result.0 {
+      is_covered(first_stores, found.address) and is_covered(second_stores, found.address)
+    }
+  }
+
+  (first, first_changes) = start_storing(edit parent, first_stores)
+  (second, second_changes) = start_storing(edit parent, second_stores)
+  _ = parent.collect(first, first_changes)
+  (first, parent.collect(second, second_changes))
+}
+
+spec fn is_covered(stores: [Store], address: Int) -> Bool {
+  any store in stores { store.covers(address) }
+}
+
+// Starts a child that makes these stores, and returns its number and its changes.
+fn start_storing(edit parent: AddressSpace, stores: [Store]) -> (Size, Changes) {
+  claim every address: Size {
+    new_value(result.1, address) is none or is_covered(stores, address)
+  }
+
+  (child, snapshot) = parent.fork()
+  var space = snapshot
+  for store in stores {
+    invariant every address: Size {
+      space.memory.byte_at(address) == space.original_byte(address) or is_covered(stores, address)
+    }
+
+    invariant every address: Size {
+      every start: Start {
+        if space.has_number(address / page_size, start)
+            and start <= address % page_size < start + word_size {
+          is_covered(stores, address)
+        }
+      }
+    }
+
+    store.make(edit space) catch _ {}
+  }
+
+  (child, space.into_changes())
 }
 
 // What a schedule can do to one process: deliver a child's report, or let it take a step.

@@ -3,10 +3,11 @@
 // A task reads nothing but its own fields, and the only thing that it's given from outside is the
 // report of the child that it asked for.
 import ./address_space { AddressSpace }
-import ./changes { Changes, new_value }
+import ./changes { Changes, changes_number, new_value }
 import ./fault { Clash, Fault, GaveUp, Problem }
 import ./history { Collision, Write, the_parent }
 import ./memory { BadAddress }
+import ./numbers { Start }
 import ./pid { Pid }
 import ./program { Call, Process, Program }
 
@@ -37,6 +38,14 @@ internal fn Task.into_report(take self) -> Report {
       new_value(changes, address) == @process.space.changed_byte(address)
     }
     :failed(fault) => identical(@state, :ended(fault))
+  }
+
+  claim if result.result is :returned(changes) {
+    every page: Size {
+      every start: Start {
+        changes_number(changes, page, start) == @process.space.changed_number(page, start)
+      }
+    }
   }
 
   :ended(fault) = @state else panic("only a task that has ended has a report")
@@ -125,7 +134,9 @@ internal fn Task.collect(edit self, take report: Report) {
   proved require @state is :collecting(child) and report.id.is_child(@id, child)
   claim @process.output == old @process.output + report.output
   claim if report.result is :returned(changes) and not report.is_refused_by(space) {
-    @process.space.has_merged(space.memory, changes) and @state is :running
+    @process.space.has_merged(space.memory, changes)
+      and @process.space.has_merged_numbers(space, changes)
+      and @state is :running
   } else {
     @process.space.memory.has_same_bytes(space.memory)
   }

@@ -34,6 +34,10 @@ Churn is Program {
       process.store_byte(@rng.below(memory_size), seen +% u8.wrap(@rng.next()))
     }
 
+    if @rng.chance(0.05) {
+      process.store_int(@rng.below(memory_size - 7), Int(seen) + 1)
+    }
+
     if @steps_left == 0 { process.print("{process.id} sees {seen}") }
     :keep_running
   }
