@@ -102,24 +102,28 @@ those pages are compared. A parent keeps each changed page at least as long as a
 seen it is uncollected, and drops them all once it has collected every child. Changes and output are
 passed up once for each generation.
 
-bench/main.stet gave these times, on a Xeon.
+Noting where numbers are takes almost no room while a page's lie end to end and are stored in rising
+order. Otherwise the page needs a bitmap of 520 bytes, and work that does nothing but store such
+numbers takes up to twice as long.
+
+bench/main.stet gave these times, on a Xeon. Each is the median of 7 runs.
 
 | Work | 1 core | 4 cores |
 |-|-:|-:|
-| 64 children that only compute | 4.1 s | 1.0 s |
-| 64 children rewrite 256 MiB 4 times, by `load_floats` and `store_floats` | 1.3 s | 0.6 s |
-| The same, by `load_float` and `store_float` | 3.6 s | 1.2 s |
-| 100,000 children store a number each | 0.5 s | 0.3 s |
-| The same, where each inherits 256 MiB of written pages | 0.6 s | 0.5 s |
-| 100,000 children overwrite a byte that an older, uncollected one hasn't seen | 1.0 s | 0.9 s |
-| 16,384 children write all over a memory of 1 TiB | 0.06 s | 0.05 s |
-| 100,000 children are each passed a number at the end of 64 PiB | 1.0 s | 0.9 s |
-| A binary tree of 524,287 processes | 1.2 s | 1.0 s |
+| 64 children that only compute | 2.1 s | 0.6 s |
+| 64 children rewrite 256 MiB 4 times, by `load_floats` and `store_floats` | 0.9 s | 0.4 s |
+| The same, by `load_float` and `store_float` | 1.6 s | 0.7 s |
+| 100,000 children store a number each | 0.2 s | 0.2 s |
+| The same, where each inherits 256 MiB of written pages | 0.3 s | 0.3 s |
+| 100,000 children overwrite a byte that an older, uncollected one hasn't seen | 0.5 s | 0.5 s |
+| 16,384 children write all over a memory of 1 TiB | 0.03 s | 0.03 s |
+| 100,000 children are each passed a number at the end of 64 PiB | 0.7 s | 0.8 s |
+| A binary tree of 524,287 processes | 0.5 s | 0.5 s |
 
 Collecting a child looks at each earlier change that it clashes with. So if a parent rewrites a byte
 before each of n starts, every child conflicts with it there, and it recovers each time, the cost is
-quadratic: 5 s for n = 20,000. It's also quadratic if n children all differ at one byte, since each
-conflict names all the earlier ones: 0.7 s for n = 4,000.
+quadratic: 5 to 6 s for n = 20,000. It's also quadratic if n children all differ at one byte, since
+each conflict names all the earlier ones: 0.6 s for n = 4,000.
 
 ## What's proved, and what's tested
 The proofs know nothing of a Program but its trait, and are about calls that return. They don't rule
@@ -134,15 +138,26 @@ out a panic or a hang. The laws about several calls are in kernel/proved.stet.
   and so is returning with one uncollected.
 
 That these add up to the same memory, output and fault for a whole family is only tested, as is that
-every process that can go on gets a turn.
-Random families are compared with a plain kernel that has no pages and no scheduler (tests/), and
-larger ones are run on real threads (test/). The compiler refuses a step that uses a clock, a file or
-any other port, and test/misuse.sh checks that it does.
+every process that can go on gets a turn. Random families are compared with a plain kernel that has
+no pages and no scheduler (tests/), and larger ones are run on real threads (test/). The compiler
+refuses a step that uses a clock, a file or any other port, and test/misuse.sh checks that it does.
+
+**What counts as changed.** Proved:
+- A byte counts exactly when it differs from what was there, or is part of a stored number that
+  differs in any byte. That's so for a child at its return, and for a parent at each start or collect.
+- Each Int or float that's stored in a `Memory` is noted as a number, and nothing else is.
+- A process never forgets a number, and a merge adds just those that the child changed. So one that
+  was stored at any depth is whole in each process that merges it.
+
+It's only tested that the way in which the inputs were stored doesn't matter.
 
 **Conflicts.** Proved:
-- If two uncollected children changed a byte to different values, and both returned, collecting the
-  second is refused and lists the first. That holds whether or not the first was merged, and whatever
-  their parent stores, starts or collects in between. A child that faulted competes with nobody.
+- If two uncollected children changed a byte or a number to different values, and both returned,
+  collecting the second is refused and lists the first. That holds whether or not the first was
+  merged, and whatever their parent stores, starts or collects in between. A child that faulted
+  competes with nobody.
+- If a parent starts two children that only store, and collects them in order, they can conflict with
+  each other only at a byte that the stores of both cover. In other families that's only tested.
 - A child that returned is refused exactly when it changed a byte to one value, and missed a change
   of that byte to another. It misses the changes of each sibling that returned and is collected
   after it starts, and its parent's, as they stand at each later start or collect. A child with no
@@ -159,8 +174,7 @@ It's only tested that each rival is listed once and in order, and what the messa
 
 **Memory.** Proved:
 - Collecting a child that conflicts or faulted leaves every byte of its parent as it was.
-- Collecting any other brings in each byte that differs from the child's snapshot, and changes no
-  other byte.
+- Collecting any other brings in each byte that counts as changed, and changes no other byte.
 - A child starts with exactly its parent's bytes, and a store never reaches a page that's shared.
 - A store to a `Memory` changes only its own bytes. It fails, and changes nothing, exactly when some
   of those are outside the memory. Bytes and Ints load as they were stored, and a float loads from
@@ -175,11 +189,12 @@ or merged a change to it. When a child returns, the number of pages that are com
 snapshot is at most the number that it touched up to its last start or collect, plus those that it
 has written since. A start or a collect likewise compares only as many of the parent's pages as it
 has written since the one before. That counts the calls of the one function that finds a page's
-changes. It's only tested that the rest of a start or a collect doesn't grow with the memory, or with
+changes, and leaves out the 64 bytes on each side that are compared if a number crosses the page's
+edge. It's only tested that the rest of a start or a collect doesn't grow with the memory, or with
 the number of siblings that agree.
 
-**Numbers and output.** Proved: a start gives the child its parent's number followed by the next
-in order, and a collect adds all of the child's output after its parent's. Printing, and how a number
-is spelled, are only tested.
+**Process numbers and output.** Proved: a start gives the child its parent's number followed by the
+next in order, and a collect adds all of the child's output after its parent's. Printing, and how a
+process's number is spelled, are only tested.
 
 Children's numbers are checked at run time, as addresses are.
