@@ -16,6 +16,8 @@ internal type Value = byte(u8) | bytes(List<u8>) | int(Int) | float(F64) | float
 internal data Store { address: Int, value: Value }
 
 fn Store.make(self, edit space: AddressSpace) fails BadAddress {
+  claim identical(space.history, old space.history)
+
   match @value {
     :byte(byte) => space.store_byte(@address, byte)
     :bytes(bytes) => space.store_bytes(@address, bytes)
