@@ -41,6 +41,22 @@ spec fn Store.covers(self, address: Int) -> Bool {
 // What a parent can do between collecting one child and another.
 internal type Act = store(Store) | start | collect(Size, Changes) | discard(Size)
 
+// Does this, unless it would collect the child that's `spared`.
+fn Act.make(self, edit parent: AddressSpace, spared: Size) {
+  proved require parent.history.uncollected.has(spared)
+  claim parent.history.uncollected.has(spared)
+  claim every write: Write {
+    if (old parent).history.missed(spared, write) { parent.history.missed(spared, write) }
+  }
+
+  match self {
+    :store(store) => store.make(edit parent) catch _ {}
+    :start => _ = parent.fork()
+    :collect(other, changes) => if other != spared { _ = parent.collect(other, copy changes) }
+    :discard(other) => if other != spared { parent.discard(other) }
+  }
+}
+
 // Two uncollected children that changed a byte or a number to different values always collide,
 // whether or not the first is merged, and whatever their parent does before it collects the second.
 internal fn collect_two(
@@ -84,12 +100,7 @@ internal fn collect_two(
       }
     }
 
-    match act {
-      :store(store) => store.make(edit parent) catch _ {}
-      :start => _ = parent.fork()
-      :collect(other, changes) => if other != second { _ = parent.collect(other, copy changes) }
-      :discard(other) => if other != second { parent.discard(other) }
-    }
+    act.make(edit parent, second)
   }
 
   parent.collect(second, second_space.into_changes())
