@@ -1,15 +1,11 @@
 # Notes
 
 ## Open questions about the spec
-- **Is a number that a parent stored before its last meeting still a number?** Taken not to be, when
-  the parent's writes are judged: only those that it has stored since that meeting count whole. So if
-  it stores an Int, starts a child, and then each changes a different byte of the Int by
-  `store_byte`, both merge, as they would in an input. At its own return, every number that it has
-  stored or merged is judged.
+None.
 
 ## Rules that must always hold
-1. The same program and inputs give identical memory and output under every schedule. If the run
-   ends with a fault, it's the same fault.
+1. The same program and inputs give identical memory, output and totals under every schedule. If the
+   run ends with a fault, it's the same fault.
 2. Two children changing the same byte to different values always cause a conflict that names both.
 3. A failed merge leaves the parent's memory untouched.
 4. A merge brings in every byte that the child changed, and changes no other.
@@ -24,6 +20,13 @@
     both, however deep in their families it was stored.
 11. Children whose stores cover separate bytes never conflict with each other, however close those
     are.
+12. A total's readings depend only on which values and tags reached it, and never on their order, how
+    they were split among processes, the order of collection or the schedule.
+13. A value counts exactly once in each process that it reaches, and a failed merge leaves the
+    parent's totals untouched.
+14. A total's sum and mean are the exact results, rounded once, and are never minus zero.
+15. A total doesn't keep each value. A start takes no longer for there being more totals, and a
+    collect looks only at those that the child added to or merged.
 
 ## Other rules
 - Rule 1 doesn't cover a panic, which ends the whole program. The schedule decides which of two
@@ -40,6 +43,10 @@
 - The parent's own writes count as they stand at each of its starts and collects, even of a child
   that faulted. A child's count as they stand when it returns, and include what it merged from its
   own children.
+- When a parent's writes are judged, only the numbers that it has stored since its last meeting count
+  whole. So if it stores an Int, starts a child, and then each changes a different byte of the Int by
+  `store_byte`, both merge, as they would in an input. At its own return, every number that it has
+  stored or merged is judged.
 - A conflict gives one byte for each rival, the lowest that both count as changed, to different
   values. If the parent gave that byte several values, it's the latest that differs from the child's.
 - A collected child's output is kept even if it faulted or conflicts. An uncollected child's is lost.
@@ -48,3 +55,10 @@
 - `recover` is asked only about a collected child. A process's own fault always ends it.
 - A memory starts as zeros and has a fixed size. Ints and floats are 8 little-endian bytes at any
   address, and every NaN is stored as the same bytes.
+- A total's name is any text, even an empty one, and is matched byte for byte. A tag is any Int.
+- An edge of minus zero is the same edge as zero.
+- Adding a NaN or an infinity to a name that wasn't declared is reported as the undeclared name.
+- A step can catch a failed add or read of a total, as it can a bad address, and then hasn't faulted.
+- If process 1 faults, the run's totals have all that it added before then, even in that step.
+- The order in which totals were declared doesn't matter to `==`, and nor does a difference between
+  two exact sums that no reading shows.
