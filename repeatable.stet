@@ -6,12 +6,15 @@
 
 pub module
 
+import ./kernel/declarations
 import ./kernel/fault
 import ./kernel/memory
 import ./kernel/pid
 import ./kernel/program
 import ./kernel/schedule
 import ./kernel/scheduler
+import ./kernel/tally
+import ./kernel/totals
 
 pub type Positive = schedule.Positive
 
@@ -20,6 +23,11 @@ pub type Call<P: Owned> = program.Call<P>
 pub type Process = program.Process
 pub type Pid = pid.Pid
 pub type Memory = memory.Memory
+
+pub type Declarations = declarations.Declarations
+pub type Totals = totals.Totals
+pub type Reading = tally.Reading
+pub type Tagged = tally.Tagged
 
 pub type Schedule = schedule.Schedule
 pub type Order = schedule.Order
@@ -30,11 +38,18 @@ pub type Fault = fault.Fault
 pub type Problem = fault.Problem
 pub type Clash = fault.Clash
 pub type BadAddress = memory.BadAddress
+pub type BadDeclaration = declarations.BadDeclaration
+pub type BadTotal = declarations.BadTotal
 pub type GaveUp = fault.GaveUp
 
-// Runs `first` as process 1, on this memory, until it and all its descendants have ended. The final
-// memory and output, and the fault if there is one, are the same under every schedule.
-pub fn run<P: Program>(take first: P, take inputs: Memory, under: Schedule = Schedule {}) -> Outcome
-    fails Stopped {
-  scheduler.run(first, inputs, under)
+// Runs `first` as process 1, on this memory, until it and all its descendants have ended. The
+// totals start empty. The final memory, totals and output, and the fault if there is one, are the
+// same under every schedule.
+pub fn run<P: Program>(
+  take first: P,
+  take inputs: Memory,
+  under: Schedule = Schedule {},
+  take totals: Declarations = Declarations.new(),
+) -> Outcome fails Stopped {
+  scheduler.run(first, inputs, under, totals)
 }

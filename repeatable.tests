@@ -146,3 +146,41 @@ test "a child whose parent has faulted still runs to its end" {
 
   expect turns[1] == turns[0] + 20
 }
+
+// Process 1 starts a child and collects it. The child adds two values, and catches a refused third.
+type Adder { calls: Int = 0, is_child: Bool = false }
+
+Adder is Program {
+  fn step(edit self, edit process: Process) -> Call<Adder> {
+    if @is_child {
+      process.add_to_total("rate", 1.0)
+      process.add_to_total("rate", 4.0, tag: 7)
+      process.add_to_total("rate", F64.nan()) catch refusal { process.print("{refusal}") }
+      process.print("{process.read_total("rate").sum}")
+      return :return_to_parent
+    }
+
+    @calls += 1
+    match @calls {
+      1 => :start(Adder { is_child: true })
+      2 => :collect(1)
+      else => :return_to_parent
+    }
+  }
+}
+
+test "a child's values reach the run's totals, and a step can catch a refused one" {
+  var declared = Declarations.new()
+  declared.add("rate", [3.0])
+  outcome = run(Adder {}, Memory.new(0), each_schedule(), declared)
+  expect outcome.output.lines() == [`the total "rate" can't take a NaN or an infinity`, "5"]
+  expect outcome.totals.read("rates") fails :undeclared("rates")
+  expect outcome.totals.read("rate") == Reading {
+    count: 2,
+    sum: 5.0,
+    mean: 2.5,
+    lowest: Tagged { value: 1.0, tag: 0 },
+    highest: Tagged { value: 4.0, tag: 7 },
+    bands: [1, 1],
+  }
+}

@@ -1,4 +1,5 @@
 // The ways in which a process can fail.
+import ./declarations { BadTotal }
 import ./memory { BadAddress }
 import ./pid { Pid }
 
@@ -8,6 +9,7 @@ pub data Fault { process: Pid, problem: Problem }
 pub type Problem =
   | conflict(List<Clash>)
   | bad_address(BadAddress)
+  | bad_total(BadTotal)
   | gave_up(Text)
   | no_such_child(Int)
   | uncollected_child(Size)
@@ -25,6 +27,7 @@ pub Fault is Shown {
     match @problem {
       :conflict(clashes) => clashes.map(clash => describe(@process, clash)).join("; ")
       :bad_address(access) => "in process {@process}, {access}"
+      :bad_total(refusal) => "in process {@process}, {refusal}"
       :gave_up(reason) => "process {@process} gave up: {reason}"
       :no_such_child(child) => "process {@process} has no child {child} to collect"
       :uncollected_child(child) =>

@@ -11,6 +11,8 @@ test "a conflict's message names the child and each rival" {
 
 test message {
   :bad_address(BadAddress { address: -1, size: 8 }) => "in process 1.2, an access of 8 bytes at -1 is outside the memory"
+  :bad_total(:undeclared("rates"))                  => `in process 1.2, the total "rates" wasn't declared`
+  :bad_total(:not_finite("rate"))                   => `in process 1.2, the total "rate" can't take a NaN or an infinity`
   :gave_up("no data")                               => "process 1.2 gave up: no data"
   :no_such_child(3)                                 => "process 1.2 has no child 3 to collect"
   :uncollected_child(1)                             => "process 1.2 returned without collecting its child 1"

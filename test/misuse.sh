@@ -40,4 +40,5 @@ refused effect-not-allowed 'process.print("fair")' 'Random.below(2) == 0'
 refused unmet-trait 'var saved = copy process; process = saved' true
 refused not-public 'process = Process.new(process.id)' true
 refused private-field '_ = process.space.fork()' true
+refused private-field 'process.ledger = process.ledger.fork()' true
 refused private-field 'process.output = ""' true
