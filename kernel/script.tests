@@ -1,6 +1,7 @@
 // A program for tests, which takes one step for each operation in a list and then returns.
 import ./fault { Fault, GaveUp }
 import ./program { Call, Process, Program }
+import ./tally { Reading }
 
 // After `survive`, a process recovers from its children's faults, and prints them.
 pub type Op =
@@ -11,6 +12,8 @@ pub type Op =
   | store_floats(Int, List<F64>)
   | add(Int, Int)
   | print(Int)
+  | add_to_total(Text, F64, Int)
+  | print_total(Text)
   | start(List<Op>)
   | collect(Int)
   | survive
@@ -33,6 +36,8 @@ pub Script is Program {
       :store_floats(address, floats) => process.store_floats(address, floats)
       :add(to, from) => process.store_byte(to, process.load_byte(to) +% process.load_byte(from))
       :print(address) => process.print("{process.id} sees {process.load_byte(address)}")
+      :add_to_total(name, value, tag) => process.add_to_total(name, value, tag)
+      :print_total(name) => process.print("{process.id} reads {spelled(process.read_total(name))}")
       :start(ops) => return :start(Script.new(ops))
       :collect(child) => return :collect(child)
       :survive => @survives = true
@@ -47,3 +52,19 @@ pub Script is Program {
     @survives
   }
 }
+
+// All of a reading. Unlike `==`, this tells minus zero from zero.
+pub fn spelled(reading: Reading) -> Text {
+  Reading { count, sum, mean, lowest, highest, bands } = reading
+  var text = "{signed(sum)} from {count} in {bands}"
+  if mean is some(value) { text.add(", mean {signed(value)}") }
+  if lowest is some(tagged) { text.add(", lowest {signed(tagged.value)} of {tagged.tag}") }
+  if highest is some(tagged) { text.add(", highest {signed(tagged.value)} of {tagged.tag}") }
+  text
+}
+
+fn signed(value: F64) -> Text {
+  if value.bits() == 1 << 63 { "-0" } else { "{value}" }
+}
+
+expect signed(-0.0) != signed(0.0)

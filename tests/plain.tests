@@ -1,6 +1,8 @@
 // The kernel at its plainest, written from the spec's words. It has no pages and no scheduler: a
 // child gets a whole copy of its parent's bytes, and runs to its end as soon as it's started.
-import /kernel/script { Op }
+import /kernel/script { Op, spelled }
+import /repeatable { Tagged }
+import ./plain_totals
 
 // The bytes that aren't here are 0.
 pub type Cells = Map<Int, u8>
@@ -8,8 +10,21 @@ pub type Cells = Map<Int, u8>
 // The addresses at which numbers start.
 pub type Numbers = Set<Int>
 
-// `numbers` has those that the process stored, or that a merge passed on to it.
-pub data Ending { cells: Cells, numbers: Numbers, output: Text, fault: Text? }
+// Every value that has reached some totals, each with its total's name.
+pub type Values = List<(Text, Tagged)>
+
+// The totals' names and edges, and the values that a process inherits.
+pub data Inherited { edges: Map<Text, List<F64>> = Map(), values: Values = [] }
+
+// What a process that has added or merged `added` reads in a total.
+pub fn Inherited.read(self, added: Values, name: Str) -> Text {
+  values = (@values + added).filter(each => each.0 == name).map(each => each.1)
+  spelled(plain_totals.read(values, @edges[name]))
+}
+
+// `numbers` has those that the process stored, or that a merge passed on to it, and `added` has the
+// values that it added or merged.
+pub data Ending { cells: Cells, numbers: Numbers, added: Values, output: Text, fault: Text? }
 
 // `rivals` has what others changed while this child was uncollected, by their numbers. The parent's
 // is 0.
@@ -26,15 +41,23 @@ type Plain {
   at_last_meeting: Cells,
   numbers: Numbers = Set(),
   numbers_since_meeting: Numbers = Set(),
+  inherited: Inherited,
+  added: Values = [],
   output: Text = "",
   children: List<Child?> = [],
   survives: Bool = false,
 }
 
-pub fn run(id: Str, ops: [Op], cells: Cells) -> Ending {
-  var process = Plain { id, cells, at_last_meeting: cells }
+pub fn run(id: Str, ops: [Op], cells: Cells, inherited: Inherited) -> Ending {
+  var process = Plain { id, cells, at_last_meeting: cells, inherited }
   fault = process.run(ops)
-  Ending { cells: process.cells, numbers: process.numbers, output: process.output, fault }
+  Ending {
+    cells: process.cells,
+    numbers: process.numbers,
+    added: process.added,
+    output: process.output,
+    fault,
+  }
 }
 
 fn Plain.run(edit self, ops: [Op]) -> Text? {
@@ -49,11 +72,18 @@ fn Plain.run(edit self, ops: [Op]) -> Text? {
       }
       :add(to, from) => @cells[to] = byte(@cells, to) +% byte(@cells, from)
       :print(address) => @output.add("{@id} sees {byte(@cells, address)}\n")
+      :add_to_total(name, _, _) | :print_total(name) if not @inherited.edges.has(name) =>
+        return "in process {@id}, the total \"{name}\" wasn't declared"
+      :add_to_total(name, value, _) if not value.is_finite() =>
+        return "in process {@id}, the total \"{name}\" can't take a NaN or an infinity"
+      :add_to_total(name, value, tag) => @added.push((name, Tagged { value: value + 0.0, tag }))
+      :print_total(name) => @output.add("{@id} reads {@inherited.read(@added, name)}\n")
       :survive => @survives = true
       :give_up => return "process {@id} gave up: as scripted"
       :start(program) => {
         @meet()
-        ending = run("{@id}.{@children.size + 1}", program, @cells)
+        inherited = Inherited { ..@inherited, values: @inherited.values + @added }
+        ending = run("{@id}.{@children.size + 1}", program, @cells, inherited)
         @children.push(Child {
           changed: changes(@cells, ending.cells, ending.numbers),
           changed_numbers: changed_numbers(@cells, ending.cells, ending.numbers),
@@ -101,6 +131,7 @@ fn Plain.collect(edit self, number: Int) -> Text? {
   if not clashes.is_empty() { return clashes.join("; ") }
   for address, value in child.changed { @cells[address] = value }
   @numbers.add_all(child.changed_numbers)
+  @added.extend(child.ending.added)
   @at_last_meeting = @cells
   none
 }

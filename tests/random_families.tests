@@ -1,8 +1,8 @@
 // Runs random families of processes under many schedules, and compares each run with the plain one.
 import random
-import /kernel/script { Op, Script }
-import /repeatable { Memory, Schedule, run }
-import ./plain { Cells, Ending }
+import /kernel/script { Op, Script, spelled }
+import /repeatable { Declarations, Memory, Schedule, Totals, run }
+import ./plain { Cells, Ending, Inherited }
 
 const memory_size = 1 << 25
 
@@ -44,13 +44,20 @@ fn memory_of(cells: Cells) -> Memory {
   memory
 }
 
-fn run_kernel(ops: [Op], inputs: Cells, schedule: Schedule) -> (Memory, Text, Text?) {
+fn run_kernel(
+  ops: [Op],
+  inputs: Cells,
+  schedule: Schedule,
+  totals: Inherited,
+) -> (Memory, Totals, Text, Text?) {
+  var declared = Declarations.new()
+  for name, edges in totals.edges { declared.add(name, edges) }
   memory = memory_of(inputs)
-  outcome = run(Script.new(ops), memory, schedule) catch stopped {
-    return (stopped.memory, stopped.output, "{stopped.fault}")
+  outcome = run(Script.new(ops), memory, schedule, declared) catch stopped {
+    return (stopped.memory, stopped.totals, stopped.output, "{stopped.fault}")
   }
 
-  (outcome.memory, outcome.output, none)
+  (outcome.memory, outcome.totals, outcome.output, none)
 }
 
 fn random_family(seed: Int) -> List<Op> {
@@ -77,13 +84,15 @@ fn random_crowd(seed: Int) -> List<Op> {
 }
 
 // Returns how the family ended.
-fn compare_with_plain(ops: [Op], schedules: [Schedule]) -> Ending {
+fn compare_with_plain(ops: [Op], schedules: [Schedule], empty: Inherited = Inherited {}) -> Ending {
   inputs = Map.of_pairs([(1, u8(1)), (4096, u8(2))])
-  expected = plain.run("1", ops, inputs)
+  expected = plain.run("1", ops, inputs, empty)
+  readings = empty.edges.map((name, _) => empty.read(expected.added, name))
   for schedule in schedules {
-    (memory, output, fault) = run_kernel(ops, inputs, schedule)
+    (memory, totals, output, fault) = run_kernel(ops, inputs, schedule, empty)
     expect output == expected.output and fault == expected.fault
     expect memory == memory_of(expected.cells)
+    expect empty.edges.map((name, _) => spelled(totals.read(name))) == readings
   }
 
   expected
@@ -183,4 +192,56 @@ test "families whose numbers overlap end as the plain kernel's do" {
   edge = each(0, 64, 4096, 1 << 24)
   var rng = random.new(edge + each(0..500))
   _ = compare_with_plain(random_overlaps(edit rng, edge, 3), [Schedule {}])
+}
+
+// They cancel, overflow, round to nothing, tie with each other and lie on edges.
+const values = [0.0, -0.0, 0.1, 1.0, -1.0, 3.0, 1e16, -1e16, 5e-324, -5e-324, 1.5e308, -1.5e308]
+
+// The nth has n edges. There are enough totals, and bands, to need several levels of a trie.
+fn twelve_totals() -> Inherited {
+  edges = [0.0, 0.1, 0.5, 1.0, 2.0, 3.0, 4.0, 5.0, 6.0, 1e16, 1e300]
+  Inherited { edges: Map.of_pairs(List.filled_by(12, n => ("total {n}", copy edges[..n]))) }
+}
+
+// An add or a read, mostly of one total. A few are refused.
+fn random_use(edit rng: random.Rng) -> Op {
+  name = "total {if rng.chance(0.6) { 11 } else { rng.below(13) }}"
+  value = if rng.chance(0.02) { F64.nan() } else { values[rng.below(values.size)] }
+  if rng.chance(0.2) { :print_total(name) } else { :add_to_total(name, value, rng.below(5) - 2) }
+}
+
+// The same family, with every process using totals between its steps.
+fn with_totals(edit rng: random.Rng, ops: [Op]) -> List<Op> {
+  var mixed = List<Op>()
+  for op in ops {
+    while rng.chance(0.4) { mixed.push(random_use(edit rng)) }
+    mixed.push(if op is :start(child) { :start(with_totals(edit rng, child)) } else { op })
+  }
+
+  mixed + [random_use(edit rng)]
+}
+
+fn compare_totals(seed: Int, schedules: [Schedule]) -> Ending {
+  var rng = random.new(seed)
+  family = if seed % 2 == 0 { random_ops(edit rng, 3) } else { random_squabble(edit rng, 2) }
+  compare_with_plain(with_totals(edit rng, family), schedules, twelve_totals())
+}
+
+test "any family's totals under any schedule read as the plain kernel's do" (
+  seed: Int,
+  schedule: Schedule,
+) {
+  set_time_limit(120s)
+  _ = compare_totals(seed, [schedule])
+}
+
+test "two hundred families' totals agree with the plain kernel's, through every kind of ending" {
+  set_time_limit(120s)
+  schedules = [Schedule {}, Schedule { cores: 2, quantum: 2, order: :shuffled(1) }]
+  endings = List.filled_by(200, seed => compare_totals(seed, schedules))
+  expect endings.count(ending => ending.fault is none and ending.added.size > 10) > 50
+  for words in ["conflict", "gave up", "wasn't declared", "a NaN"] {
+    expect endings.any(ending => ending.output.contains(words))
+    expect endings.any(ending => ending.fault is some(fault) and fault.contains(words))
+  }
 }
