@@ -1,5 +1,5 @@
 // Times the kernel on the shapes of work that strain it, and checks each answer.
-import repeatable { Call, Memory, Outcome, Process, Program, Schedule, run }
+import repeatable { Call, Declarations, Memory, Outcome, Process, Program, Schedule, Totals, run }
 
 // `fan` starts `count` children, collects them all, and does that `rounds` times over.
 type Work = fan(Fan) | tree(Tree) | straggler(Straggler) | leaf(Job, Int)
@@ -23,9 +23,13 @@ type Job =
   | grow_block
   | grow_block_singly
   | compute
+  | add_tenths
+  | add_to_own_total
+  | add_to_own_band
 
 const argument_at = (1 << 56) - 8
 const block_floats = 1 << 19
+const many = 100_000
 const compute_steps = 20_000_000
 
 Work is Program {
@@ -50,6 +54,11 @@ fn Fan.step(edit self, edit process: Process) -> Call<Work> {
   }
 
   if @job is :read_argument { process.store_int(argument_at, @started) }
+  if @job is :add_to_own_total and @started == 0 {
+    for n in 1..=@count { process.add_to_total("total {n}", 1.0) }
+  }
+
+  if @job is :add_to_own_band { process.add_to_total("rate", F64(@started)) }
   @started += 1
   :start(:leaf(@job, (@started - 1) % @count))
 }
@@ -93,6 +102,9 @@ fn do_job(job: Job, index: Int, edit process: Process) {
       process.store_float(at, process.load_float(at) + 1.0)
     }
     :compute => process.store_float(8 * index, computed(index))
+    :add_tenths => for _ in 0..many { process.add_to_total("rate", 0.1) }
+    :add_to_own_total => process.add_to_total("total {index + 1}", F64(index + 1))
+    :add_to_own_band => process.add_to_total("rate", F64(index))
   }
 }
 
@@ -114,12 +126,30 @@ fn time(
   take inputs: Memory,
   is_right: fn(Memory) -> Bool fails repeatable.BadAddress,
 ) {
+  if not is_right(timed(workload, work, inputs, Declarations.new()).memory) {
+    fail WrongAnswer { workload }
+  }
+}
+
+// Times a fan of children that use only totals.
+fn time_totals(
+  workload: Str,
+  fan: Fan,
+  take declared: Declarations,
+  is_right: fn(Totals) -> Bool fails repeatable.BadTotal,
+) {
+  if not is_right(timed(workload, :fan(fan), Memory.new(0), declared).totals) {
+    fail WrongAnswer { workload }
+  }
+}
+
+fn timed(workload: Str, work: Work, take inputs: Memory, take declared: Declarations) -> Outcome {
   start = Clock.monotonic()
-  outcome = run(work, inputs)
+  outcome = run(work, inputs, totals: declared)
   taken = Clock.monotonic() - start
   Console.print("{"{taken.ms()}".pad_start(6)} ms  {workload}")
-  if not is_right(outcome.memory) { fail WrongAnswer { workload } }
   if taken > time_limit { fail TooSlow { workload } }
+  outcome
 }
 
 fn with_every_page_written(size: Size) -> Memory {
@@ -134,6 +164,43 @@ fn has_indexes(memory: Memory, count: Int, stride: Int) -> Bool {
   }
 
   true
+}
+
+fn one_total(edges: [F64]) -> Declarations {
+  var declared = Declarations.new()
+  declared.add("rate", edges)
+  declared
+}
+
+fn time_all_totals() {
+  time_totals(
+    "64 children each add 0.1 to a total 100,000 times",
+    Fan { job: :add_tenths, count: 64 },
+    one_total([0.0, 0.1, 1.0]),
+    totals => {
+      rate = totals.read("rate")
+      (rate.count, rate.sum, rate.mean) == (6_400_000, 640_000.0, 0.1)
+        and rate.bands == [0, 0, 6_400_000, 0]
+    },
+  )
+
+  var declared = Declarations.new()
+  for n in 1..=many { declared.add("total {n}") }
+  time_totals(
+    "100,000 children each add to one of 100,000 totals",
+    Fan { job: :add_to_own_total, count: many },
+    declared,
+    totals => List.filled_by(many, i => i + 1).all(n => {
+      reading = totals.read("total {n}")
+      reading.count == 2 and reading.sum == F64(n + 1)
+    }),
+  )
+  time_totals(
+    "100,000 children, and their parent before each start, add to a total with 100,000 edges",
+    Fan { job: :add_to_own_band, count: many },
+    one_total(List.filled_by(many, i => F64(i))),
+    totals => totals.read("rate").bands == [0] + List.filled(many, 2),
+  )
 }
 
 fn main() {
@@ -201,4 +268,5 @@ fn main() {
     Memory.new(160_000),
     memory => has_indexes(memory, 20_000, 8),
   )
+  time_all_totals()
 }

@@ -1,11 +1,12 @@
 // Stet's tests run a round's processes one after another, so this is what checks them on real
-// threads. Large random families fight over a few pages, and every schedule has to end as one core
-// does.
+// threads. Large random families fight over a few pages and add to the same totals, and every
+// schedule has to end as one core does.
 import random
-import repeatable { Call, Fault, Memory, Outcome, Process, Program, Schedule, run }
+import repeatable { Call, Declarations, Fault, Memory, Outcome, Process, Program, Schedule, run }
 
 const memory_size = 64 * 1024
 const generations = 3
+const total_count = 20
 
 type Churn {
   rng: random.Rng,
@@ -38,7 +39,12 @@ Churn is Program {
       process.store_int(@rng.below(memory_size - 7), Int(seen) + 1)
     }
 
-    if @steps_left == 0 { process.print("{process.id} sees {seen}") }
+    total = "total {@rng.below(total_count)}"
+    process.add_to_total(total, @rng.normal(), @steps_left)
+    if @steps_left == 0 {
+      process.print("{process.id} sees {seen} and {process.read_total(total).sum}")
+    }
+
     :keep_running
   }
 
@@ -54,7 +60,12 @@ fn Churn.collect_any(edit self) -> Call<Churn>? {
 }
 
 fn run_family(seed: Int, schedule: Schedule) -> Outcome {
-  run(Churn { rng: random.new(seed), depth: 0 }, Memory.new(memory_size), schedule)
+  var declared = Declarations.new()
+  for n in 0..total_count {
+    declared.add("total {n}", List.filled_by(n, i => F64(i) / 8.0))
+  }
+
+  run(Churn { rng: random.new(seed), depth: 0 }, Memory.new(memory_size), schedule, declared)
 }
 
 data Failed { why: Text }
@@ -68,7 +79,9 @@ fn main() {
 
     for cores in [2, 4, 64, 1000] {
       together = run_family(seed, Schedule { cores, quantum: 20, order: :shuffled(seed + cores) })
-      if together.memory != alone.memory or together.output != alone.output {
+      if together.memory != alone.memory
+          or together.output != alone.output
+          or together.totals != alone.totals {
         fail Failed { why: "family {seed} ended differently on {cores} cores" }
       }
     }
