@@ -1,13 +1,15 @@
 // A Monte Carlo forecast of inflation. Each quarter, the bank starts a child for each batch of
-// paths, collects them all, and prints the spread. The demo runs it under several schedules to show
-// that the bytes don't change, and then shows what happens when two children's batches overlap.
+// paths, collects them all, and prints the spread and what the quarter's total says. The demo runs
+// it under several schedules to show that the bytes don't change, and then shows what happens when
+// two children's batches overlap.
 import random
-import repeatable { Call, Memory, Process, Program, Schedule, Stopped, run }
+import repeatable { Call, Declarations, Memory, Process, Program, Reading, Schedule, Stopped, run }
 
 const quarters = 4
 const batches = 8
 const batch_size = 1000
 const paths = batches * batch_size
+const high_rate = 3.0
 
 // The memory holds the two inputs, and then each path's rate of inflation. All are floats.
 const target_at = 0
@@ -17,7 +19,16 @@ const rates_at = 16
 // Batches begin `stride` paths apart, so they overlap if that's less than their size.
 type Forecast = bank(Bank) | batch(Batch)
 data Bank { stride: Int, quarter: Int = 0, started: Int = 0, collected: Int = 0 }
-data Batch { next_path: Int, end: Int, rng: random.Rng }
+data Batch { quarter: Int, next_path: Int, end: Int, rng: random.Rng }
+
+// Each quarter has a total of its rates, which are tagged with their paths' numbers.
+fn total_for(quarter: Int) -> Text { "Q{quarter}" }
+
+fn quarterly_totals() -> Declarations {
+  var declared = Declarations.new()
+  for quarter in 1..=quarters { declared.add(total_for(quarter), edges: [high_rate]) }
+  declared
+}
 
 Forecast is Program {
   fn step(edit self, edit process: Process) -> Call<Forecast> {
@@ -33,6 +44,7 @@ fn Bank.step(edit self, edit process: Process) -> Call<Forecast> {
     first_path = @started % batches * @stride
     @started += 1
     return :start(:batch(Batch {
+      quarter: @quarter + 1,
       next_path: first_path,
       end: first_path + batch_size,
       rng: random.new(@started),
@@ -50,7 +62,15 @@ fn Bank.step(edit self, edit process: Process) -> Call<Forecast> {
   median = rates[paths / 2].to_fixed(2)
   high = rates[paths - paths / 20].to_fixed(2)
   process.print("Q{@quarter}: inflation {median}%, and 9 paths in 10 are from {low}% to {high}%")
+  process.print("    {summary(process.read_total(total_for(@quarter)))}")
   if @quarter == quarters { :return_to_parent } else { :keep_running }
+}
+
+fn summary(rates: Reading) -> Text {
+  (some(mean), some(highest)) = (rates.mean, rates.highest) else panic("every quarter has paths")
+  share = 100.0 * F64(rates.bands[1]) / F64(rates.count)
+  "mean {mean.to_fixed(2)}%, highest {highest.value.to_fixed(2)}% on path {highest.tag}, "
+    + "and {share.to_fixed(1)}% of paths at {high_rate}% or more"
 }
 
 // Each step moves one path a fifth of the way to the target, and gives it a random shock.
@@ -60,19 +80,25 @@ fn Batch.step(edit self, edit process: Process) -> Call<Forecast> {
   at = rates_at + 8 * @next_path
   rate = process.load_float(at)
   shock = process.load_float(volatility_at) * @rng.normal()
-  process.store_float(at, rate + 0.2 * (process.load_float(target_at) - rate) + shock)
+  next_rate = rate + 0.2 * (process.load_float(target_at) - rate) + shock
+  process.store_float(at, next_rate)
+  process.add_to_total(total_for(@quarter), next_rate, tag: @next_path)
   @next_path += 1
   :keep_running
 }
 
-fn main() {
+fn starting_memory() -> Memory {
   var inputs = Memory.new(rates_at + 8 * paths)
   inputs.store_float(target_at, 2.0)
   inputs.store_float(volatility_at, 0.4)
   inputs.store_floats(rates_at, List.filled(paths, 5.0))
+  inputs
+}
 
+fn main() {
+  var inputs = starting_memory()
   forecast = Forecast.bank(Bank { stride: batch_size })
-  first = run(forecast, inputs.snapshot())
+  first = run(forecast, inputs.snapshot(), totals: quarterly_totals())
   Console.print(first.output)
 
   schedules = [
@@ -82,8 +108,10 @@ fn main() {
   ]
 
   for schedule in schedules {
-    again = run(forecast, inputs.snapshot(), schedule)
-    verdict = if again.memory == first.memory and again.output == first.output {
+    again = run(forecast, inputs.snapshot(), schedule, quarterly_totals())
+    verdict = if again.memory == first.memory
+        and again.output == first.output
+        and again.totals == first.totals {
       "the same"
     } else {
       "DIFFERENT"
@@ -94,7 +122,8 @@ fn main() {
     )
   }
 
-  _ = run(Forecast.bank(Bank { stride: batch_size - 1 }), inputs) catch Stopped(stopped) {
+  overlapping = Forecast.bank(Bank { stride: batch_size - 1 })
+  _ = run(overlapping, inputs, totals: quarterly_totals()) catch Stopped(stopped) {
     Console.print("\nWith batches that overlap by one path: {stopped}")
   }
 }
