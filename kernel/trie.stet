@@ -15,9 +15,22 @@ inline fn branch_for(number: Int) -> Int { (number - 1) % fanout }
 // The number that it has there.
 inline fn number_below(number: Int) -> Int { (number - 1) / fanout }
 
-internal fn Trie.new() -> Trie<T> { Trie {} }
+// The item that the trie has under this number.
+internal spec fn Trie.entry(self, number: Size) -> T? {
+  if number == 0 { return @first }
+  branches = try @below
+  branches[branch_for(number)].entry(number_below(number))
+}
+
+internal fn Trie.new() -> Trie<T> {
+  claim every number: Size { result.entry(number) is none }
+
+  Trie {}
+}
 
 internal fn Trie.get(self, number: Size) -> T? {
+  claim identical(result, @entry(number))
+
   var trie: read Trie<T> = self, rest = number
   while rest > 0 {
     branches = try trie.below
@@ -32,6 +45,11 @@ internal fn Trie.get(self, number: Size) -> T? {
 // allow(deep-input): each level takes 3 bits off the number.
 internal fn Trie.exchange(edit self, number: Size, take item: T?) -> T? {
   decreases number
+  claim identical(result, (old self).entry(number)) and identical(@entry(number), item)
+  claim every other: Size {
+    other == number or identical(@entry(other), (old self).entry(other))
+  }
+
   claim terminates
 
   if number == 0 { return replace(edit @first, item) }
@@ -43,13 +61,40 @@ internal fn Trie.exchange(edit self, number: Size, take item: T?) -> T? {
   replaced
 }
 
-// Returns the numbers that have an item.
+// Returns the numbers that have an item, each once.
 internal fn Trie.numbers(self) -> List<Size> {
+  claim every number: Size {
+    result.count_of(number) == if @entry(number) is none { 0 } else { 1 }
+  }
+
   var numbers = List<Size>()
   if @first is not none { numbers.push(0) }
   branches = @below else return numbers
   for branch, trie in branches {
-    for number in trie.numbers() { numbers.push(number * fanout + branch + 1) }
+    invariant every number: Size {
+      numbers.count_of(number)
+        == if @entry(number) is not none and (number == 0 or branch_for(number) < branch) {
+          1
+        } else {
+          0
+        }
+    }
+
+    found = trie.numbers()
+    spec earlier = numbers
+    for done, number in found {
+      invariant every other: Size {
+        numbers.count_of(other)
+          == earlier.count_of(other)
+            + if other > 0 and branch_for(other) == branch {
+              found[..done].count_of(number_below(other))
+            } else {
+              0
+            }
+      }
+
+      numbers.push(number * fanout + branch + 1)
+    }
   }
 
   numbers
