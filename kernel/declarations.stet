@@ -4,6 +4,13 @@ import ./tally { Sample, Tagged }
 
 // A total's number is its position in `edges`.
 pub type Declarations { internal readonly edges: Map<Text, List<F64>> }
+  claim every _, edges in @edges { are_good(edges) }
+
+spec fn are_good(edges: [F64]) -> Bool {
+  every i, edge in edges {
+    edge.is_finite() and every earlier in edges[..i] { earlier < edge }
+  }
+}
 
 // A total that couldn't be declared.
 pub type BadDeclaration = repeated_name(Text) | bad_edges(Text)
@@ -33,6 +40,13 @@ pub fn Declarations.new() -> Declarations { Declarations { edges: Map() } }
 
 // Declares a total. Its edges divide it into bands, and have to be finite and strictly rising.
 pub fn Declarations.add(edit self, name: Str, edges: [F64] = []) fails BadDeclaration {
+  claim fails == ((old @edges).has(name) or not are_good(edges))
+  claim if fails {
+    identical(self, old self)
+  } else {
+    @edges.has(name) and identical(@edges[name], edges)
+  }
+
   if @edges.has(name) { fail :repeated_name(name) }
   for i, edge in edges {
     if not edge.is_finite() or (i > 0 and edge <= edges[i - 1]) { fail :bad_edges(name) }
@@ -42,12 +56,35 @@ pub fn Declarations.add(edit self, name: Str, edges: [F64] = []) fails BadDeclar
 }
 
 internal fn Declarations.number_of(self, name: Str) -> Size fails BadTotal {
+  claim if @edges.position(name) is some(number) { succeeds and result == number } else { fails }
+
   @edges.position(name) else fail :undeclared(name)
+}
+
+// Whether these are the named total's number, and the value with its tag and band. Just the edges
+// before that band are at or below the value.
+internal spec fn Declarations.is_sample(
+  self,
+  name: Str,
+  value: F64,
+  tag: Int,
+  number: Size,
+  sample: Sample,
+) -> Bool {
+  @edges.position(name) == number
+    and sample.is_proper()
+    and sample.tagged.value == value
+    and sample.tagged.tag == tag
+    and sample.band <= @edges[name].size
+    and every i, edge in @edges[name] { (i < sample.band) == (edge <= value) }
 }
 
 // Checks a value that's to be added, and returns it with its total's number.
 internal fn Declarations.sample(self, name: Str, value: F64, tag: Int) -> (Size, Sample)
     fails BadTotal {
+  claim fails == not (@edges.has(name) and value.is_finite())
+  claim if succeeds { @is_sample(name, value, tag, result.0, result.1) }
+
   number = @number_of(name)
   if not value.is_finite() { fail :not_finite(name) }
 
