@@ -55,12 +55,6 @@ pub fn Declarations.add(edit self, name: Str, edges: [F64] = []) fails BadDeclar
   @edges[name] = edges
 }
 
-internal fn Declarations.number_of(self, name: Str) -> Size fails BadTotal {
-  claim if @edges.position(name) is some(number) { succeeds and result == number } else { fails }
-
-  @edges.position(name) else fail :undeclared(name)
-}
-
 // Whether these are the named total's number, and the value with its tag and band. Just the edges
 // before that band are at or below the value.
 internal spec fn Declarations.is_sample(
@@ -85,7 +79,7 @@ internal fn Declarations.sample(self, name: Str, value: F64, tag: Int) -> (Size,
   claim fails == not (@edges.has(name) and value.is_finite())
   claim if succeeds { @is_sample(name, value, tag, result.0, result.1) }
 
-  number = @number_of(name)
+  number = @edges.position(name) else fail :undeclared(name)
   if not value.is_finite() { fail :not_finite(name) }
 
   band = @edges.value_at(number).partition_point(edge => edge <= value)

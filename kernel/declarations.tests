@@ -18,7 +18,7 @@ test "edges have to be finite and strictly rising" {
   )
   var declared = Declarations.new()
   expect declared.add("rate", edges) fails :bad_edges("rate")
-  expect declared.number_of("rate") fails :undeclared("rate")
+  expect declared.edges.is_empty()
 }
 
 test "a refusal's message names the total" {

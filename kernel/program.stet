@@ -43,12 +43,24 @@ pub fn Process.print(edit self, line: Str) { @output.add("{line}\n") }
 
 // Adds a finite value to a total. If it's the lowest or the highest, a reading gives its tag too.
 pub fn Process.add_to_total(edit self, name: Str, value: F64, tag: Int = 0) fails BadTotal {
+  claim fails == not (@ledger.totals.declared.edges.has(name) and value.is_finite())
+  claim if fails {
+    identical(@ledger, old @ledger)
+  } else {
+    @ledger.has_added(old @ledger, name, value, tag)
+  }
+
   @ledger.add(name, value, tag)
 }
 
 // Reads a total as the parent saw it at this process's start, with what this one has added or
 // merged since.
-pub fn Process.read_total(self, name: Str) -> Reading fails BadTotal { @ledger.totals.read(name) }
+pub fn Process.read_total(self, name: Str) -> Reading fails BadTotal {
+  claim fails == not @ledger.totals.declared.edges.has(name)
+  claim if succeeds { identical(result, @ledger.totals.read(name)) }
+
+  @ledger.totals.read(name)
+}
 
 // The rest are Memory's methods of the same names, on this process's private snapshot.
 

@@ -1,7 +1,7 @@
 // A run's totals as one process sees them, and the share of them that's that process's own work.
 import ./declarations { BadTotal, Declarations }
 import ./tallies { Tallies }
-import ./tally { Reading }
+import ./tally { Reading, Sample }
 
 // Copying one takes constant time.
 pub type Totals {
@@ -16,24 +16,23 @@ pub fn Totals.read(self, name: Str) -> Reading fails BadTotal {
     fails
   }
 
-  @reading_at(@declared.number_of(name))
+  @find(name) else fail :undeclared(name)
 }
 
-fn Totals.reading_at(self, number: Size) -> Reading {
+fn Totals.find(self, name: Str) -> Reading? {
+  number = try @declared.edges.position(name)
   @tallies.get(number).value.read(@declared.edges.value_at(number).size + 1)
 }
 
 // Two are equal if they have the same names and edges, in any order, and every reading is the same.
 pub Totals is Equal {
   fn equals(self, other: Totals) -> Bool {
-    if @declared.edges != other.declared.edges { return false }
+    claim result
+      == (@declared.edges == other.declared.edges
+        and every name, _ in @declared.edges { @read(name) == other.read(name) })
 
-    for number in 0..@declared.edges.size {
-      theirs = other.declared.edges.position(@declared.edges.key_at(number)) else return false
-      if @reading_at(number) != other.reading_at(theirs) { return false }
-    }
-
-    true
+    @declared.edges == other.declared.edges
+      and @declared.edges.all((name, _) => @find(name) == other.find(name))
   }
 }
 
@@ -56,6 +55,15 @@ internal spec fn Ledger.is_fork_of(self, parent: Ledger) -> Bool {
     and @own.is_empty()
 }
 
+// Whether it has each value that it had, and this one more in the named total.
+internal spec fn Ledger.has_added(self, earlier: Ledger, name: Str, value: F64, tag: Int) -> Bool {
+  @totals.declared.edges.position(name) is some(number) and any sample: Sample {
+    @totals.declared.is_sample(name, value, tag, number, sample)
+      and @totals.tallies.has_one_more(earlier.totals.tallies, number, sample)
+      and @own.has_one_more(earlier.own, number, sample)
+  }
+}
+
 // Whether it has each value that it had, and each of a child's, just once, and no others.
 internal spec fn Ledger.has_merged(self, earlier: Ledger, added: Tallies) -> Bool {
   @totals.tallies.joins(earlier.totals.tallies, added) and @own.joins(earlier.own, added)
@@ -73,13 +81,7 @@ internal fn Ledger.new(take declared: Declarations) -> Ledger {
 
 internal fn Ledger.add(edit self, name: Str, value: F64, tag: Int) fails BadTotal {
   claim fails == not (@totals.declared.edges.has(name) and value.is_finite())
-  claim if fails {
-    identical(self, old self)
-  } else {
-    @totals.declared.sample(name, value, tag) returns (number, sample)
-      and @totals.tallies.has_one_more(old @totals.tallies, number, sample)
-      and @own.has_one_more(old @own, number, sample)
-  }
+  claim if fails { identical(self, old self) } else { @has_added(old self, name, value, tag) }
 
   (number, sample) = @totals.declared.sample(name, value, tag)
   @totals.tallies.add(number, sample)

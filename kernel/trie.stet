@@ -2,6 +2,7 @@
 // changing a copy duplicates only the path to the changed item.
 //
 // Unlike a PageTable, it's tiny while it has few items, and needs no memory of its own for item 0.
+import ./schedule { Positive }
 
 const fanout = 8
 
@@ -10,10 +11,10 @@ const fanout = 8
 internal type Trie<T: Owned + Copy> { first: T? = none, below: Frozen<[Trie<T>; fanout]>? = none }
 
 // Which of the tries below has an item that isn't the first.
-inline fn branch_for(number: Int) -> Int { (number - 1) % fanout }
+inline fn branch_for(number: Positive) -> Int { (number - 1) % fanout }
 
 // The number that it has there.
-inline fn number_below(number: Int) -> Int { (number - 1) / fanout }
+inline fn number_below(number: Positive) -> Size { (number - 1) / fanout }
 
 // The item that the trie has under this number.
 internal spec fn Trie.entry(self, number: Size) -> T? {
