@@ -56,21 +56,85 @@ demo/main.stet is a larger one, a Monte Carlo forecast of inflation. Build it wi
 
 ## Processes
 A `Program` is a value of your own type with a `step` function. A step loads and stores bytes, Ints
-and floats, prints, and ends with `:keep_running` or one of the kernel's three calls. The process can
-be preempted after any step.
+and floats, adds to and reads totals, prints, and ends with `:keep_running` or one of the kernel's
+three calls. The process can be preempted after any step.
 
 | Call | What it does |
 |-|-|
-| `:start(program)` | Starts a child on a snapshot of this process's memory. Children are numbered from 1, so process 1.4's second is 1.4.2. |
-| `:collect(number)` | Waits for that child, adds its output to this process's, and merges the bytes that it changed. |
+| `:start(program)` | Starts a child on a snapshot of this process's memory and totals. Children are numbered from 1, so process 1.4's second is 1.4.2. |
+| `:collect(number)` | Waits for that child, adds its output to this process's, and merges the bytes that it changed and the values that it added to totals. |
 | `:return_to_parent` | Ends the process, which has to have collected all its children. |
 
 A `Schedule` sets the number of simulated `cores`, the `quantum` of steps in a turn, and the `order`,
 which is `:newest_first`, `:oldest_first` or `:shuffled(seed)`. The simulated cores run on the
 machine's real ones.
 
-**Compare two runs by their `memory` and `output`, and not as whole Outcomes.** An `Outcome` also has
-`turns`, the one part of a result that depends on the schedule, and `==` compares that too.
+**Compare two runs by their `memory`, `totals` and `output`, and not as whole Outcomes.** An `Outcome`
+also has `turns`, the one part of a result that depends on the schedule, and `==` compares that too.
+
+## Totals
+A counter in memory can't be shared: two children that each add 1 leave 1. Use a named total, which
+is kept apart from the memory, never conflicts, and reads the same however the work is split.
+
+```stet
+import scope/repeatable { Call, Declarations, Memory, Process, Program, run }
+
+type Paths = parent(Int) | path(Int)
+
+Paths is Program {
+  fn step(edit self, edit process: Process) -> Call<Paths> {
+    match self {
+      :parent(calls) => {
+        self = :parent(calls + 1)
+        match calls {
+          0..=2 => :start(:path(calls))
+          3..=5 => :collect(calls - 2)
+          else => :return_to_parent
+        }
+      }
+      :path(number) => {
+        process.add_to_total("rate", 2.5 + F64(number), tag: number)
+        :return_to_parent
+      }
+    }
+  }
+}
+
+fn main() {
+  var totals = Declarations.new()
+  totals.add("rate", edges: [3.0])
+  rate = run(Paths.parent(0), Memory.new(0), totals: totals).totals.read("rate")
+  Console.print("{rate.bands[1]} of {rate.count} paths are at 3% or more")
+  if rate.highest is some(top) { Console.print("the highest is path {top.tag}, at {top.value}%") }
+}
+```
+```text
+2 of 3 paths are at 3% or more
+the highest is path 2, at 4.5%
+```
+
+Totals start empty in each run. Edges are optional, and have to be finite and strictly rising.
+`Declarations.add` fails with a `BadDeclaration` that names the total if they aren't, or if the name
+is taken. A tag is 0 if it's left out, and minus zero is taken as zero.
+
+`process.read_total(name)` in a step, or `totals.read(name)` after a run, gives a `Reading`.
+
+| Field | What it has |
+|-|-|
+| `count` | The number of values. |
+| `sum`, `mean` | The exact result, rounded once to the nearest float, with ties to even, and never minus zero. A sum that's too large reads as an infinity, and later values can bring it back. |
+| `lowest`, `highest` | The `value` and its `tag`. Of equal values, the smallest tag wins. |
+| `bands` | The count in each band. There's one more band than edges, and a value on an edge is in the band above it. |
+
+An empty total has a sum of 0, and no mean, lowest or highest.
+
+A child sees the totals as its parent saw them at its start, with what it has added or merged since.
+Merging it brings in just those later values. A child that faulted or conflicts brings in nothing,
+even from its own children. Adding a NaN or an infinity, or using a name that wasn't declared, fails
+with a `BadTotal` and changes no total.
+
+An `Outcome` and a `Stopped` both have process 1's `totals`. Two `Totals` are `==` when they have the
+same names and edges, and every reading is the same.
 
 ## Conflicts and other faults
 A child conflicts if it changed a byte to one value, and its parent or a sibling that was alive at
@@ -79,10 +143,11 @@ every rival:
 
     conflict at byte 8008: process 1.1 wrote 166 and process 1.2 wrote 49
 
-A process also faults if it uses a bad address, collects a child that it doesn't have, returns
-without collecting one, or fails with `GaveUp { reason }`. A fault ends the parent that collects it
-too, and so on up, until `run` fails with `Stopped { fault, memory, output }`. To carry on instead,
-give your Program a `recover(edit self, fault: Fault) -> Bool` that returns true.
+A process also faults if it uses a bad address, fails with a `BadTotal`, collects a child that it
+doesn't have, returns without collecting one, or fails with `GaveUp { reason }`. A fault ends the
+parent that collects it too, and so on up, until `run` fails with
+`Stopped { fault, memory, totals, output }`. To carry on instead, give your Program a
+`recover(edit self, fault: Fault) -> Bool` that returns true.
 
 A panic in a step isn't a fault. It ends the whole program, and if several processes would panic, the
 schedule decides which does.
@@ -106,6 +171,11 @@ Noting where numbers are takes almost no room while a page's lie end to end and 
 order. Otherwise the page needs a bitmap of 520 bytes, and work that does nothing but store such
 numbers takes up to twice as long.
 
+A total keeps an exact sum of at most about 270 bytes, its count, its lowest and highest, and a count
+for each band that isn't empty. A start shares all the totals in constant time. A collect looks only
+at the totals and bands that the child added to or merged, and finds each in logarithmic time. A
+reading lists every band, so it takes longer with more edges.
+
 bench/main.stet gave these times, on a Xeon. Each is the median of 7 runs.
 
 | Work | 1 core | 4 cores |
@@ -119,6 +189,9 @@ bench/main.stet gave these times, on a Xeon. Each is the median of 7 runs.
 | 16,384 children write all over a memory of 1 TiB | 0.03 s | 0.03 s |
 | 100,000 children are each passed a number at the end of 64 PiB | 0.7 s | 0.8 s |
 | A binary tree of 524,287 processes | 0.5 s | 0.5 s |
+| 64 children each add 0.1 to a total 100,000 times | 0.9 s | 0.6 s |
+| Process 1 adds to 100,000 totals, and 100,000 children each add to one | 0.5 s | 0.6 s |
+| 100,000 children, and their parent before each start, add to a total with 100,000 edges | 0.6 s | 0.7 s |
 
 Collecting a child looks at each earlier change that it clashes with. So if a parent rewrites a byte
 before each of n starts, every child conflicts with it there, and it recovers each time, the cost is
@@ -137,10 +210,10 @@ out a panic or a hang. The laws about several calls are in kernel/proved.stet.
   collects is the result of the very child that it named. Naming one that it doesn't have is a fault,
   and so is returning with one uncollected.
 
-That these add up to the same memory, output and fault for a whole family is only tested, as is that
-every process that can go on gets a turn. Random families are compared with a plain kernel that has
-no pages and no scheduler (tests/), and larger ones are run on real threads (test/). The compiler
-refuses a step that uses a clock, a file or any other port, and test/misuse.sh checks that it does.
+That these add up to the same memory, totals, output and fault for a whole family is only tested, as
+is that every process that can go on gets a turn. Random families are compared with a plain kernel
+that has no pages and no scheduler (tests/), and larger ones are run on real threads (test/). The
+compiler refuses a step that uses a clock, a file or any other port, and test/misuse.sh checks that it does.
 
 **What counts as changed.** Proved:
 - A byte counts exactly when it differs from what was there, or is part of a stored number that
@@ -183,6 +256,23 @@ It's only tested that each rival is listed once and in order, and what the messa
 
 It's only tested that `store_floats` and `load_floats` agree with one float at a time, and that a
 `Process` passes each load and store on to its memory.
+
+**Totals.** Proved:
+- A declaration is refused, and changes nothing, exactly when its name is taken or its edges are bad.
+- An add fails, and changes no total, exactly when the name wasn't declared or the value isn't
+  finite. Otherwise the named total gains that value once, with its tag and in the right band, and no
+  other total changes.
+- A child starts with its parent's totals, and with no values of its own. Merging it gives the parent
+  each value that it added or merged exactly once, and no others. Collecting a child that faulted or
+  conflicts leaves the parent's totals untouched.
+- A reading has the count, the bands, the lowest and the highest of just the values that reached the
+  total. Its sum and mean are worked out from their exact sum, and are never minus zero.
+- The same values and tags give the same reading, in any order and however they were merged.
+- Two `Totals` are `==` exactly when their names, edges and readings are the same.
+
+It's only tested that the exact sum and mean are rounded correctly, which the `big` package does, and
+that a run's result has process 1's totals. So are the names in errors, and what totals cost. The plain
+kernel keeps every value, and rounds by the `math` package.
 
 **Only touched pages are compared.** Proved: a page counts as touched only if the process stored to it
 or merged a change to it. When a child returns, the number of pages that are compared with its
