@@ -5,7 +5,8 @@ None.
 
 ## Rules that must always hold
 1. The same program and inputs give identical memory, output and totals under every schedule. If the
-   run ends with a fault, it's the same fault.
+   run ends with a fault, it's the same fault. That includes a run that runs out of steps, and the
+   number of steps is always the same too.
 2. Two children changing the same byte to different values always cause a conflict that names both.
 3. A failed merge leaves the parent's memory untouched.
 4. A merge brings in every byte that the child changed, and changes no other.
@@ -27,11 +28,22 @@ None.
 14. A total's sum and mean are the exact results, rounded once, and are never minus zero.
 15. A total doesn't keep each value. A start takes no longer for there being more totals, and a
     collect looks only at those that the child added to or merged.
+16. A run that needs no more steps than its limit gives the same memory, totals, output and fault as
+    it does with no limit.
+17. A run that needs more always stops, with the fault `out_of_steps`, so long as each of its steps
+    ends. That's the whole run's fault and not a child's, so nobody is asked to recover from it.
+18. Every step of every process counts as one, even if it fails, or its process faults, conflicts or
+    is left behind. Waiting, merging and recovering aren't steps.
 
 ## Other rules
 - Rule 1 doesn't cover a panic, which ends the whole program. The schedule decides which of two
-  panics is seen, and between a panic and a hang.
-- A fault doesn't stop the children that it leaves behind. One of them that never ends hangs the run.
+  panics is seen, between a panic and a hang, and whether a step beyond the limit gets to do either.
+- A fault doesn't stop the children that it leaves behind. One of them that never ends hangs a run
+  that has no limit. If they use up a limit, that fault takes the place of process 1's own ending.
+- For rule 1, steps count against a limit in one fixed order: as if a child ran only while its parent
+  waited to collect it. Children that were left behind count after process 1 has ended, in the order
+  in which they were left, and siblings by their numbers.
+- A child whose last step is the last that the limit allows is still collected.
 - Two children of one parent compete only if their lives overlap. A child that starts after another
   was collected has seen that one's work, and may overwrite it.
 - A child that faulted competes with nobody.
@@ -50,8 +62,7 @@ None.
 - A conflict gives one byte for each rival, the lowest that both count as changed, to different
   values. If the parent gave that byte several values, it's the latest that differs from the child's.
 - A collected child's output is kept even if it faulted or conflicts. An uncollected child's is lost.
-- Nothing limits a process's steps, and a step can't be interrupted. A process that loops forever
-  hangs the run.
+- A step can't be interrupted, so one that never ends hangs the run, even if it has a limit.
 - `recover` is asked only about a collected child. A process's own fault always ends it.
 - A memory starts as zeros and has a fixed size. Ints and floats are 8 little-endian bytes at any
   address, and every NaN is stored as the same bytes.
