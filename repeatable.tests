@@ -184,3 +184,16 @@ test "a child's values reach the run's totals, and a step can catch a refused on
     bands: [1, 1],
   }
 }
+
+test "every step counts, even one that fails, or whose process conflicts or is left behind" {
+  (child, steps): (List<Op>, Int) = each(
+    ([], 1),
+    ([:print(0), :give_up, :print(0)], 2),
+    ([:store(0, 1)], 2),
+    ([:start([:print(0), :print(0)])], 5),
+  )
+
+  ops: List<Op> = [:start(child), :store(0, 2), :collect(1)]
+  expect run_ops([Op.survive] + ops).steps == 5 + steps
+  if not child.is_empty() { expect stop_of(ops).steps == 3 + steps }
+}

@@ -11,12 +11,13 @@ import ./schedule { ReadyQueue, Schedule, Turn }
 import ./task { Report, Task }
 import ./totals { Ledger, Totals }
 
-// The first process's memory, totals and output when it returned. `turns` counts the times that any
-// process was given a core, and is the one thing here that depends on the schedule.
-pub data Outcome { memory: Memory, totals: Totals, output: Text, turns: Size }
+// The first process's memory, totals and output when it returned. `steps` counts the steps of every
+// process. `turns` counts the times that any process was given a core, and is the one thing here
+// that depends on the schedule.
+pub data Outcome { memory: Memory, totals: Totals, output: Text, steps: Size, turns: Size }
 
 // The first process ended with a fault, its own or a descendant's, and had these results so far.
-pub data Stopped { fault: Fault, memory: Memory, totals: Totals, output: Text }
+pub data Stopped { fault: Fault, memory: Memory, totals: Totals, output: Text, steps: Size }
 
 pub Stopped is Shown {
   fn text(self) -> Text { "{@fault}" }
@@ -29,10 +30,12 @@ type Entry<P: Program> { parent_key: Int?, runner: Box<Runner<P>> }
 
 // `entries` has each process that hasn't ended, except while it's on a core. The first process
 // stays there after it ends. `ids` has the number of the process that each key was given to.
+// `steps` counts those that have been taken.
 type Scheduler<P: Program> {
   entries: Map<Int, Entry<P>>,
   ready: ReadyQueue,
   next_key: Int,
+  steps: Size = 0,
   ids: ProofOnly<List<Pid>> = proof_only([]),
 }
   claim @ids.size == @next_key and every key, entry in @entries { entry.belongs_at(key, @ids) }
@@ -44,6 +47,7 @@ type Letter { parent_key: Int, report: Report }
 type Core<P: Program> {
   turn: Turn,
   entry: Entry<P>?,
+  steps_taken: Size = 0,
   started: List<Task<P>> = [],
   letter: Letter? = none,
 }
@@ -91,11 +95,12 @@ pub fn run<P: Program>(
     first.runner.task.state else panic("a process waits only for a child that can go on")
   process = first.runner.task.process
   totals = process.ledger.totals
+  steps = scheduler.steps
   if ending is some(fault) {
-    fail Stopped { fault, memory: process.space.memory, totals, output: process.output }
+    fail Stopped { fault, memory: process.space.memory, totals, output: process.output, steps }
   }
 
-  Outcome { memory: process.space.memory, totals, output: process.output, turns }
+  Outcome { memory: process.space.memory, totals, output: process.output, steps, turns }
 }
 
 fn Scheduler.admit(edit self, parent_key: Int?, take task: Task<P>) {
@@ -120,6 +125,7 @@ fn Scheduler.run_round(edit self) -> Size {
 
   // A parent may have run in the same round as its child, so all go back before any report is sent.
   for edit core in cores {
+    @steps += core.steps_taken
     entry = core.entry.take() else continue
     if entry.runner.can_run() { @ready.add(core.turn.key) }
     @entries[core.turn.key] = entry
@@ -141,7 +147,9 @@ fn Core.run(edit self) {
   }
 
   var entry = @entry.take() else panic("a process that's ready has an entry")
+  steps_before = entry.runner.own_steps
   entry.runner.run(@turn.steps, edit @started)
+  @steps_taken = entry.runner.own_steps - steps_before
   if entry.runner.task.state is :ended(_) and entry.parent_key is some(parent_key) {
     @letter = Letter { parent_key, report: (take entry.runner.value).into_report() }
   } else {
