@@ -1,41 +1,84 @@
 // Runs a task for a turn at a time, and holds its children's reports until it asks for them.
 //
 // This is all of a process that the schedule can affect: where its turns end, and when a report
-// arrives. The task sees neither.
+// arrives. The task sees neither, and nor does it see the run's limit, which can only hold it up.
+import ./pid { Pid }
 import ./program { Program }
 import ./task { Report, Task }
+import ./trail { Trail }
+
+// How long a process's trail may get. That's known exactly only once all the steps that count
+// before it have been taken, as it always is for the first process.
+internal type Allowance = unlimited | at_most(Int) | exactly(Int)
+
+// A child that has ended.
+internal data Finished { report: Report, trail: Trail }
 
 // `reports` has the children that have ended but haven't been collected. `own_steps` counts the
 // task's steps, and none of its children's.
 internal type Runner<P: Program> {
   internal readonly task: Task<P>,
-  internal readonly reports: Map<Size, Report>,
+  internal readonly reports: Map<Size, Finished>,
   internal readonly own_steps: Size = 0,
+  internal readonly trail: Trail,
+  internal allowance: Allowance,
 }
-  claim every child, report in @reports { report.id.is_child(@task.id, child) }
+  claim every child, finished in @reports { finished.report.id.is_child(@task.id, child) }
   claim every method { identical(@task.id, old @task.id) }
 
   // Only its own steps and collects change a task. A report that arrives doesn't.
   claim every method except [run, advance] { identical(@task, old @task) }
 
-internal fn Runner.new(take task: Task<P>) -> Runner<P> { Runner { task, reports: Map() } }
+internal fn Runner.new(take task: Task<P>, allowance: Allowance = :unlimited) -> Runner<P> {
+  Runner { task, reports: Map(), trail: Trail.new(), allowance }
+}
+
+// What's left of the allowance. It's negative if the task ran too far before that was known
+// exactly.
+fn Runner.room(self) -> Int? {
+  match @allowance {
+    :unlimited => none
+    :at_most(steps) | :exactly(steps) => steps - @trail.steps
+  }
+}
+
+fn Runner.has_room_for(self, steps: Size) -> Bool {
+  room = @room() else return true
+  steps <= room
+}
 
 internal fn Runner.can_run(self) -> Bool {
   match @task.state {
-    :running => true
-    :collecting(child) => @reports.has(child)
+    :running => @has_room_for(1)
+    :collecting(child) =>
+      @reports.get(child) is some(finished) and @has_room_for(finished.trail.steps)
     :ended(_) => false
   }
 }
 
-internal fn Runner.receive(edit self, take report: Report) {
-  proved require report.id.is_child_of(@task.id)
-
-  @reports[report.id.number()] = report
+// The process whose step is the first beyond the allowance, if the task has got that far.
+internal fn Runner.refused(self) -> Pid? {
+  room = try @room()
+  if room < 0 { return @trail.taker(@task.id, @trail.steps + room) }
+  if @can_run() { return none }
+  match @task.state {
+    :running => @task.id
+    :collecting(child) => {
+      finished = try @reports.get(child)
+      finished.trail.taker(finished.report.id, room)
+    }
+    :ended(_) => none
+  }
 }
 
-// Runs until the task has taken `steps` steps, ends or has to wait. The children that it starts are
-// added to `started`.
+internal fn Runner.receive(edit self, take finished: Finished) {
+  proved require finished.report.id.is_child_of(@task.id)
+
+  @reports[finished.report.id.number()] = finished
+}
+
+// Runs until the task has taken `steps` steps, ends, has to wait or has used up its allowance. The
+// children that it starts are added to `started`.
 internal fn Runner.run(edit self, steps: Size, edit started: List<Task<P>>) {
   claim started.size >= old started.size and every i, child in started {
     if i < old started.size {
@@ -54,15 +97,22 @@ internal fn Runner.run(edit self, steps: Size, edit started: List<Task<P>>) {
 // Takes the next step, after collecting the child that the task was waiting for. Returns the child
 // that it started, if any.
 internal fn Runner.advance(edit self) -> Task<P>? {
+  proved require @can_run()
   claim if result is some(child) { child.id.is_child_of(@task.id) }
 
-  if @task.state is :collecting(child) and @reports.swap_remove(child) is some(report) {
+  if @task.state is :collecting(child) and @reports.swap_remove(child) is some(finished) {
+    Finished { report, trail } = take finished
     @task.collect(report)
+    @trail.add_child(child, trail)
+    if @allowance is not :at_most(_) { @trail.forget_takers() }
   }
 
-  if @task.state is not :running { return none }
+  if @task.state is not :running or not @has_room_for(1) { return none }
   @own_steps += 1
+  @trail.add_step()
   @task.step()
 }
 
-internal fn Runner.into_report(take self) -> Report { (take @task).into_report() }
+internal fn Runner.finish(take self) -> Finished {
+  Finished { report: (take @task).into_report(), trail: take @trail }
+}
