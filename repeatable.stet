@@ -17,6 +17,7 @@ import ./kernel/tally
 import ./kernel/totals
 
 pub type Positive = schedule.Positive
+pub type StepLimit = fault.StepLimit
 
 pub trait Program = program.Program
 pub type Call<P: Owned> = program.Call<P>
@@ -43,13 +44,15 @@ pub type BadTotal = declarations.BadTotal
 pub type GaveUp = fault.GaveUp
 
 // Runs `first` as process 1, on this memory, until it and all its descendants have ended. The
-// totals start empty. The final memory, totals and output, and the fault if there is one, are the
-// same under every schedule.
+// totals start empty. If the processes need more than `step_limit` steps between them, the run
+// stops with the fault `out_of_steps`. The final memory, totals, output and number of steps, and
+// the fault if there is one, are the same under every schedule.
 pub fn run<P: Program>(
   take first: P,
   take inputs: Memory,
   under: Schedule = Schedule {},
   take totals: Declarations = Declarations.new(),
+  step_limit: StepLimit? = none,
 ) -> Outcome fails Stopped {
-  scheduler.run(first, inputs, under, totals)
+  scheduler.run(first, inputs, under, totals, step_limit)
 }

@@ -4,6 +4,7 @@ import ./memory { BadAddress }
 import ./pid { Pid }
 
 // What went wrong, and in which process. For a conflict, that's the child whose merge was refused.
+// A run that's `out_of_steps` gives its limit, and the process whose step was refused.
 pub data Fault { process: Pid, problem: Problem }
 
 pub type Problem =
@@ -13,6 +14,9 @@ pub type Problem =
   | gave_up(Text)
   | no_such_child(Int)
   | uncollected_child(Size)
+  | out_of_steps(StepLimit)
+
+pub type StepLimit = Int where it >= 1
 
 // The refused child changed the byte at `address` to `value`, and `rival` changed it to
 // `rival_value`. The rival is a sibling, or the parent. A conflict has one Clash for each rival, at
@@ -32,6 +36,8 @@ pub Fault is Shown {
       :no_such_child(child) => "process {@process} has no child {child} to collect"
       :uncollected_child(child) =>
         "process {@process} returned without collecting its child {child}"
+      :out_of_steps(limit) =>
+        "process {@process} was refused a step, as the run had reached its limit of {limit}"
     }
   }
 }

@@ -16,4 +16,5 @@ test message {
   :gave_up("no data")                               => "process 1.2 gave up: no data"
   :no_such_child(3)                                 => "process 1.2 has no child 3 to collect"
   :uncollected_child(1)                             => "process 1.2 returned without collecting its child 1"
+  :out_of_steps(9)                                  => "process 1.2 was refused a step, as the run had reached its limit of 9"
 }

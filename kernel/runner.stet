@@ -5,7 +5,7 @@
 import ./pid { Pid }
 import ./program { Program }
 import ./task { Report, Task }
-import ./trail { Trail }
+import ./trail { Place, Trail }
 
 // How long a process's trail may get. That's known exactly only once all the steps that count
 // before it have been taken, as it always is for the first process.
@@ -111,6 +111,18 @@ internal fn Runner.advance(edit self) -> Task<P>? {
   @own_steps += 1
   @trail.add_step()
   @task.step()
+}
+
+// Notes in the trail each child that the task ended without collecting, and returns those that have
+// ended too. `key` is the scheduler's for this task.
+internal fn Runner.leave_children(edit self, key: Int) -> List<Finished> {
+  var ended = List<Finished>()
+  for child in @task.process.space.history.uncollected.keys().sorted() {
+    @trail.leave_behind(Place { parent_key: key, child })
+    if @reports.swap_remove(child) is some(finished) { ended.push(finished) }
+  }
+
+  ended
 }
 
 internal fn Runner.finish(take self) -> Finished {

@@ -27,6 +27,8 @@ internal fn ReadyQueue.is_empty(self) -> Bool { @keys.is_empty() }
 
 internal fn ReadyQueue.add(edit self, key: Int) { @keys.push_back(key) }
 
+internal fn ReadyQueue.clear(edit self) { @keys.clear() }
+
 // Removes the processes that run in the next round.
 internal fn ReadyQueue.next_round(edit self) -> List<Turn> {
   var turns = List<Turn>()

@@ -1,22 +1,27 @@
 // Runs a family of processes in rounds. Steps, comparisons and merges all happen on the cores, and
 // between rounds the scheduler only passes on new children and the reports of those that ended.
+//
+// A run with a limit follows its schedule until it has taken that many steps, in whatever order.
+// Then `settle` goes through them in the order of trail.stet, and takes any that are missing.
 import ./address_space { AddressSpace }
 import ./declarations { Declarations }
-import ./fault { Fault }
+import ./fault { Fault, StepLimit }
 import ./memory { Memory }
 import ./pid { Pid }
 import ./program { Process, Program }
-import ./runner { Finished, Runner }
+import ./runner { Allowance, Finished, Runner }
 import ./schedule { ReadyQueue, Schedule, Turn }
 import ./task { Task }
 import ./totals { Ledger, Totals }
+import ./trail { Place, Trail }
 
 // The first process's memory, totals and output when it returned. `steps` counts the steps of every
 // process. `turns` counts the times that any process was given a core, and is the one thing here
 // that depends on the schedule.
 pub data Outcome { memory: Memory, totals: Totals, output: Text, steps: Size, turns: Size }
 
-// The first process ended with a fault, its own or a descendant's, and had these results so far.
+// The first process ended with a fault, its own or a descendant's, or the run was out of steps.
+// These are the first process's results so far.
 pub data Stopped { fault: Fault, memory: Memory, totals: Totals, output: Text, steps: Size }
 
 pub Stopped is Shown {
@@ -26,16 +31,23 @@ pub Stopped is Shown {
 // Keys are handed out as processes start, so they depend on the schedule, and no program sees one.
 const first_key = 0
 
+// A round's turns add up to at most this many times the steps that are left. Less would cut short
+// the turns of a run that just fits, and more would delay the end of one that doesn't.
+const overbooking = 4
+
 type Entry<P: Program> { parent_key: Int?, runner: Box<Runner<P>> }
 
 // `entries` has each process that hasn't ended, except while it's on a core. The first process
 // stays there after it ends. `ids` has the number of the process that each key was given to.
-// `steps` counts those that have been taken.
+// `steps` counts those that have been taken. If there's a limit, `left_behind` has each process
+// that has ended and will never be collected.
 type Scheduler<P: Program> {
   entries: Map<Int, Entry<P>>,
   ready: ReadyQueue,
   next_key: Int,
+  limit: StepLimit?,
   steps: Size = 0,
+  left_behind: Map<Place, (Pid, Trail)> = Map(),
   ids: ProofOnly<List<Pid>> = proof_only([]),
 }
   claim @ids.size == @next_key and every key, entry in @entries { entry.belongs_at(key, @ids) }
@@ -43,13 +55,15 @@ type Scheduler<P: Program> {
 // A child's report, on its way to its parent.
 type Letter { parent_key: Int, finished: Finished }
 
-// One process's turn. If a child ends, its entry gives way to a letter.
+// One process's turn. If a child ends, its entry gives way to a letter. `unread` has the reports
+// that the process ended without collecting.
 type Core<P: Program> {
   turn: Turn,
   entry: Entry<P>?,
   steps_taken: Size = 0,
   started: List<Task<P>> = [],
   letter: Letter? = none,
+  unread: List<Finished> = [],
 }
 
 // Whether the keys really are this process's and its parent's.
@@ -77,11 +91,13 @@ pub fn run<P: Program>(
   take memory: Memory,
   schedule: Schedule,
   take declared: Declarations,
+  limit: StepLimit?,
 ) -> Outcome fails Stopped {
   var scheduler = Scheduler<P> {
     entries: Map(),
     ready: ReadyQueue.new(schedule),
     next_key: first_key,
+    limit,
   }
 
   task = Task.new(program, Process.new(Pid.first(), AddressSpace.new(memory), Ledger.new(declared)))
@@ -90,13 +106,21 @@ pub fn run<P: Program>(
   // A process whose parent has failed still runs to its end. If it were killed, the schedule would
   // decide whether it got as far as a panic.
   var turns: Size = 0
-  while not scheduler.ready.is_empty() { turns += scheduler.run_round() }
+  while scheduler.next_round() is some(round) {
+    scheduler.run_round(round)
+    turns += round.size
+  }
 
+  overrun = scheduler.settle()
   first = scheduler.entries.swap_remove(first_key) else panic("the first process is never removed")
-  :ended(ending) =
-    first.runner.task.state else panic("a process waits only for a child that can go on")
   process = first.runner.task.process
   totals = process.ledger.totals
+  if overrun is some(fault) and limit is some(steps) {
+    fail Stopped { fault, memory: process.space.memory, totals, output: process.output, steps }
+  }
+
+  :ended(ending) =
+    first.runner.task.state else panic("a process waits only for a child that can go on")
   steps = scheduler.steps
   if ending is some(fault) {
     fail Stopped { fault, memory: process.space.memory, totals, output: process.output, steps }
@@ -109,16 +133,32 @@ fn Scheduler.admit(edit self, parent_key: Int?, take task: Task<P>) {
   proved require if parent_key is some(parent) { is_parent(parent, task.id, @ids) }
   claim identical(@ids, old @ids + [task.id])
 
+  allowance: Allowance = match @limit {
+    none => :unlimited
+    some(steps) => if parent_key is none { :exactly(steps) } else { :at_most(steps) }
+  }
+
   @ids = proof_only(@ids + [task.id])
-  @entries[@next_key] = Entry { parent_key, runner: Box.of(Runner.new(task)) }
+  @entries[@next_key] = Entry { parent_key, runner: Box.of(Runner.new(task, allowance)) }
   @ready.add(@next_key)
   @next_key += 1
 }
 
-// Returns the number of processes that ran.
-fn Scheduler.run_round(edit self) -> Size {
+// The schedule's next turns, or none if nobody is ready or the limit has been reached.
+fn Scheduler.next_round(edit self) -> List<Turn>? {
+  if @ready.is_empty() { return none }
+  limit = @limit else return @ready.next_round()
+  if @steps >= limit { return none }
+
+  var turns = @ready.next_round()
+  share = (limit - @steps).ceil_div(turns.size.ceil_div(overbooking))
+  for edit turn in turns { turn.steps = min(turn.steps, share) }
+  turns
+}
+
+fn Scheduler.run_round(edit self, turns: [Turn]) {
   var cores = List<Core<P>>()
-  for turn in @ready.next_round() {
+  for turn in turns {
     cores.push(Core { turn, entry: @entries.swap_remove(turn.key) })
   }
 
@@ -138,9 +178,8 @@ fn Scheduler.run_round(edit self) -> Size {
 
     for child in take replace(edit core.started, []) { @admit(core.turn.key, child) }
     if core.letter.take() is some(letter) { @deliver(letter) }
+    for finished in take replace(edit core.unread, []) { @keep_trail(core.turn.key, finished) }
   }
-
-  cores.size
 }
 
 fn Core.run(edit self) {
@@ -152,6 +191,10 @@ fn Core.run(edit self) {
   steps_before = entry.runner.own_steps
   entry.runner.run(@turn.steps, edit @started)
   @steps_taken = entry.runner.own_steps - steps_before
+  if entry.runner.task.state is :ended(some(_)) and entry.runner.allowance is not :unlimited {
+    @unread = entry.runner.leave_children(@turn.key)
+  }
+
   if entry.runner.task.state is :ended(_) and entry.parent_key is some(parent_key) {
     @letter = Letter { parent_key, finished: (take entry.runner.value).finish() }
   } else {
@@ -165,9 +208,80 @@ fn Scheduler.deliver(edit self, take letter: Letter) {
 
   Letter { parent_key, finished } = take letter
 
-  // A parent that's gone has failed, and will collect nobody.
-  edit parent = @entries.get(parent_key) else return
+  // A parent that has ended has failed, and will collect nobody.
+  edit parent = @entries.get(parent_key) else return @keep_trail(parent_key, finished)
+  if parent.runner.task.state is :ended(_) { return @keep_trail(parent_key, finished) }
   could_run = parent.runner.can_run()
   parent.runner.receive(finished)
   if parent.runner.can_run() and not could_run { @ready.add(parent_key) }
+}
+
+// Keeps what a limit needs to know of a child that was left behind.
+fn Scheduler.keep_trail(edit self, parent_key: Int, take finished: Finished) {
+  if @limit is none { return }
+  Finished { report, trail } = take finished
+  @left_behind[Place { parent_key, child: report.id.number() }] = (report.id, trail)
+}
+
+// Takes each step within the limit that the schedule hasn't got to. Returns the run's fault if it
+// needs another.
+fn Scheduler.settle(edit self) -> Fault? {
+  limit = try @limit
+  Fault { process: try @find_refused(limit), problem: :out_of_steps(limit) }
+}
+
+fn Scheduler.find_refused(edit self, limit: StepLimit) -> Pid? {
+  var keys = Map<Place, Int>()
+  for key, entry in @entries { entry.add_key(key, edit keys) }
+  if @run_in_order(first_key, limit, edit keys) is some(refused) { return refused }
+
+  first = @entries[first_key].runner.trail
+  var allowed = limit - first.steps, queue = Deque.of(first.left_behind)
+  while queue.pop_front() is some(place) {
+    if keys.swap_remove(place) is some(key)
+        and @run_in_order(key, allowed, edit keys) is some(refused) {
+      return refused
+    }
+
+    (id, trail) = @left_behind.swap_remove(place) else panic("it has just been run to its end")
+    if trail.steps > allowed { return trail.taker(id, allowed) }
+    allowed -= trail.steps
+    for later in trail.left_behind { queue.push_back(later) }
+  }
+
+  none
+}
+
+// Runs one process to its end, and each descendant when it's waited for, unless they need more than
+// `allowed` steps. Then it returns the process that's refused. `keys` finds those that haven't
+// ended.
+fn Scheduler.run_in_order(edit self, top: Int, allowed: Int, edit keys: Map<Place, Int>) -> Pid? {
+  // Each of these keys is waiting for the next, and has its exact allowance beside it.
+  var chain: List<(Int, Int)> = [(top, allowed)]
+  while chain.pop() is some((key, steps)) {
+    edit entry = @entries.get(key) else continue
+    edit runner = entry.runner
+    runner.allowance = :exactly(steps)
+    if runner.refused() is some(refused) { return refused }
+    if runner.task.state is :ended(_) { continue }
+
+    chain.push((key, steps))
+    if runner.task.state is :collecting(child) and not runner.can_run() {
+      child_key = keys.swap_remove(Place { parent_key: key, child })
+        else panic("a child that hasn't reported hasn't ended")
+      chain.push((child_key, steps - runner.trail.steps))
+    } else {
+      first_new_key = @next_key
+      @run_round([Turn { key, steps: Size.largest() }])
+      @ready.clear()
+      for new_key in first_new_key..@next_key { @entries[new_key].add_key(new_key, edit keys) }
+    }
+  }
+
+  none
+}
+
+fn Entry.add_key(self, key: Int, edit keys: Map<Place, Int>) {
+  parent_key = @parent_key else return
+  keys[Place { parent_key, child: @runner.task.id.number() }] = key
 }

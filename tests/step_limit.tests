@@ -1,0 +1,165 @@
+// Runs that have a limit on their steps. The benchmark has the large ones.
+import /kernel/script { Op, Script }
+import /repeatable {
+  Call, Declarations, Fault, Memory, Outcome, Process, Program, Schedule, Stopped, run,
+}
+
+fn each_schedule() -> Schedule {
+  Schedule {
+    cores: each(1, 3),
+    quantum: each(1, 100),
+    order: each(:newest_first, :oldest_first, :shuffled(7)),
+  }
+}
+
+fn run_within<P: Program>(take first: P, limit: Int?, schedule: Schedule) -> Outcome {
+  var declared = Declarations.new()
+  declared.add("rate") catch _ { panic("the name is free") }
+  run(first, Memory.new(8), schedule, declared, limit)
+}
+
+fn stop_of(attempt: fn() -> Outcome fails Stopped) -> Stopped {
+  _ = attempt() catch stopped { return stopped }
+  panic("the run should have failed")
+}
+
+fn expect_refused(stopped: Stopped, id: Str, limit: Int) {
+  expect stopped.fault.problem == :out_of_steps(limit) and stopped.steps == limit
+  expect "{stopped.fault.process}" == id
+}
+
+type Counter {}
+
+Counter is Program {
+  fn step(edit self, edit process: Process) -> Call<Counter> {
+    count = process.load_int(0) + 1
+    process.store_int(0, count)
+    process.print("{count}")
+    process.add_to_total("rate", 1.0)
+    if count == 10 { :return_to_parent } else { :keep_running }
+  }
+}
+
+test "a run may take exactly as many steps as its limit" {
+  outcome = run_within(Counter {}, each(none, 10, Int.max_value()), each_schedule())
+  expect outcome.steps == 10 and outcome.memory.load_int(0) == 10
+}
+
+test "a run that needs more stops with its results so far" {
+  limit = each(1, 9)
+  stopped = stop_of(() => run_within(Counter {}, limit, each_schedule()))
+  expect_refused(stopped, "1", limit)
+  expect stopped.memory.load_int(0) == limit and stopped.output.lines().size == limit
+  expect stopped.totals.read("rate").count == limit
+}
+
+// README.md's example.
+type Squares = parent(Int) | child(Int)
+
+Squares is Program {
+  fn step(edit self, edit process: Process) -> Call<Squares> {
+    match self {
+      :parent(calls) => {
+        self = :parent(calls + 1)
+        match calls {
+          0..=2 => :start(:child(8 * calls))
+          3..=5 => :collect(calls - 2)
+          else => :return_to_parent
+        }
+      }
+      :child(address) => {
+        value = process.load_float(address)
+        process.store_float(address, value * value)
+        process.print("process {process.id} squared {value}")
+        :return_to_parent
+      }
+    }
+  }
+}
+
+test "a merge isn't a step, so it's made even if the next step is refused" {
+  schedule = each_schedule()
+  var inputs = Memory.new(24)
+  inputs.store_floats(0, [1.5, 2.0, 3.0])
+  outcome = run(Squares.parent(0), inputs, schedule, step_limit: 10)
+  expect outcome.steps == 10 and outcome.output.lines().size == 3
+  expect outcome.memory.load_floats(0, 3) == [2.25, 4.0, 9.0]
+
+  stopped = stop_of(() => run(Squares.parent(0), inputs, schedule, step_limit: 9))
+  expect_refused(stopped, "1", 9)
+  expect stopped.memory == outcome.memory and stopped.output == outcome.output
+}
+
+// Process 1 starts some children that never return, and collects the first.
+type Cycling = parent(Parent) | child
+data Parent { children: Int, recovers: Bool, started: Int = 0 }
+
+Cycling is Program {
+  fn step(edit self, edit process: Process) -> Call<Cycling> {
+    match edit self {
+      :parent(parent) => {
+        if parent.started == parent.children { return :collect(1) }
+        parent.started += 1
+        process.store_byte(0, 7)
+        process.print("started")
+        :start(:child)
+      }
+      :child => {
+        process.store_byte(0, 8)
+        :keep_running
+      }
+    }
+  }
+
+  fn recover(edit self, fault: Fault) -> Bool {
+    if fault.problem is :out_of_steps(_) { panic("nobody should be asked about this") }
+    self is :parent(parent) and parent.recovers
+  }
+}
+
+test "a child that never returns is named, and nobody is asked to recover" {
+  first = Cycling.parent(Parent { children: 1, recovers: each(false, true) })
+  stopped = stop_of(() => run_within(first, 1_000_000, Schedule {}))
+  expect_refused(stopped, "1.1", 1_000_000)
+  expect stopped.memory.load_byte(0) == 7 and stopped.output == "started\n"
+}
+
+test "of several children that never return, every schedule names the one that's waited for" {
+  first = Cycling.parent(Parent { children: 5, recovers: true })
+  expect_refused(stop_of(() => run_within(first, 500, each_schedule())), "1.1", 500)
+}
+
+test "a step that fails counts, and recovering doesn't" {
+  schedule = each_schedule()
+  script = Script.surviving([
+    :start([:print(0), :print(0), :give_up]),
+    :start([:print(0)]),
+    :collect(1),
+    :collect(2),
+  ])
+
+  expect run_within(script, 10, schedule).steps == 10
+  expect_refused(stop_of(() => run_within(script, 9, schedule)), "1", 9)
+}
+
+test "a fault in the last step that's allowed is passed all the way up" {
+  script = Script.new([:start([:start([:give_up]), :collect(1)]), :collect(1)])
+  stopped = stop_of(() => run_within(script, 5, each_schedule()))
+  expect "{stopped}" == "process 1.1.1 gave up: as scripted" and stopped.steps == 5
+}
+
+test "a child that's left behind counts, after process 1 has ended" {
+  schedule = each_schedule()
+  script = Script.new([:start(List.filled(4, Op.print(0))), :give_up])
+  stopped = stop_of(() => run_within(script, each(none, 7), schedule))
+  expect "{stopped}" == "process 1 gave up: as scripted" and stopped.steps == 7
+  expect_refused(stop_of(() => run_within(script, 6, schedule)), "1.1", 6)
+}
+
+test "children that were left behind can stop a run whose first process returned" {
+  script = Script.surviving([:start([:start([:start([])]), :start([])]), :collect(1), :store(0, 7)])
+  (limit, id) = each((7, "1.1.1"), (8, "1.1.1"), (9, "1.1.2"), (10, "1.1.1.1"))
+  stopped = stop_of(() => run_within(script, limit, each_schedule()))
+  expect_refused(stopped, id, limit)
+  expect stopped.memory.load_byte(0) == 7
+}
