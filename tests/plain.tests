@@ -1,5 +1,6 @@
 // The kernel at its plainest, written from the spec's words. It has no pages and no scheduler: a
-// child gets a whole copy of its parent's bytes, and runs to its end as soon as it's started.
+// child gets a whole copy of its parent's bytes, and runs to its end when it's collected. One
+// that's left behind runs after process 1 has ended.
 import /kernel/script { Op, spelled }
 import /repeatable { Tagged }
 import ./plain_totals
@@ -23,17 +24,28 @@ pub fn Inherited.read(self, added: Values, name: Str) -> Text {
 }
 
 // `numbers` has those that the process stored, or that a merge passed on to it, and `added` has the
-// values that it added or merged.
-pub data Ending { cells: Cells, numbers: Numbers, added: Values, output: Text, fault: Text? }
+// values that it added or merged. `steps` is how many the whole run had taken.
+pub data Ending {
+  cells: Cells,
+  numbers: Numbers,
+  added: Values,
+  output: Text,
+  fault: Text?,
+  steps: Int,
+}
 
 // `rivals` has what others changed while this child was uncollected, by their numbers. The parent's
 // is 0.
 data Child {
-  changed: Cells,
-  changed_numbers: Numbers,
-  ending: Ending,
+  id: Text,
+  ops: List<Op>,
+  cells: Cells,
+  inherited: Inherited,
   rivals: List<(Int, Cells)> = [],
 }
+
+// What all the processes share. `overrun` is the fault, once a step has been refused.
+data Family { limit: Int?, steps: Int = 0, overrun: Text? = none, left_behind: List<Child> = [] }
 
 type Plain {
   id: Text,
@@ -46,22 +58,51 @@ type Plain {
   output: Text = "",
   children: List<Child?> = [],
   survives: Bool = false,
+  unprinted: Text? = none,
 }
 
-pub fn run(id: Str, ops: [Op], cells: Cells, inherited: Inherited) -> Ending {
-  var process = Plain { id, cells, at_last_meeting: cells, inherited }
-  fault = process.run(ops)
+pub fn run(ops: [Op], cells: Cells, inherited: Inherited, limit: Int?) -> Ending {
+  var family = Family { limit }
+  first = Child { id: "1", ops, cells, inherited }
+  ending = first.run(edit family)
+  while not family.left_behind.is_empty() and family.overrun is none {
+    child = family.left_behind.remove(0)
+    _ = child.run(edit family)
+  }
+
+  Ending { ..ending, fault: family.overrun else ending.fault, steps: family.steps }
+}
+
+fn Child.run(self, edit family: Family) -> Ending {
+  var process = Plain { id: @id, cells: @cells, at_last_meeting: @cells, inherited: @inherited }
+  fault = process.run(@ops, edit family)
+  family.left_behind.append(process.children.filter_map(child => child))
   Ending {
     cells: process.cells,
     numbers: process.numbers,
     added: process.added,
     output: process.output,
     fault,
+    steps: family.steps,
   }
 }
 
-fn Plain.run(edit self, ops: [Op]) -> Text? {
+// Returns false if the step is refused. A Script begins one by printing any fault that it survived.
+fn Plain.begin_step(edit self, edit family: Family) -> Bool {
+  if family.steps == family.limit {
+    family.overrun =
+      "process {@id} was refused a step, as the run had reached its limit of {family.steps}"
+    return false
+  }
+
+  family.steps += 1
+  if @unprinted.take() is some(fault) { @output.add("{fault}\n") }
+  true
+}
+
+fn Plain.run(edit self, ops: [Op], edit family: Family) -> Text? {
   for op in ops {
+    if not @begin_step(edit family) { return family.overrun }
     match op {
       :store(address, value) => @cells[address] = value
       :store_bytes(address, bytes) => @store_bytes(address, bytes)
@@ -83,25 +124,22 @@ fn Plain.run(edit self, ops: [Op]) -> Text? {
       :start(program) => {
         @meet()
         inherited = Inherited { ..@inherited, values: @inherited.values + @added }
-        ending = run("{@id}.{@children.size + 1}", program, @cells, inherited)
-        @children.push(Child {
-          changed: changes(@cells, ending.cells, ending.numbers),
-          changed_numbers: changed_numbers(@cells, ending.cells, ending.numbers),
-          ending,
-        })
+        id = "{@id}.{@children.size + 1}"
+        @children.push(Child { id, ops: program, cells: @cells, inherited })
       }
       :collect(number) => {
         if not (1 <= number <= @children.size) or @children[number - 1] is none {
           return "process {@id} has no child {number} to collect"
         }
 
-        fault = @collect(number) else continue
-        if not @survives { return fault }
-        @output.add("{fault}\n")
+        fault = @collect(number, edit family) else continue
+        if not @survives or family.overrun is not none { return fault }
+        @unprinted = fault
       }
     }
   }
 
+  if not @begin_step(edit family) { return family.overrun }
   left = try @children.find_where(child => child is not none)
   "process {@id} returned without collecting its child {left + 1}"
 }
@@ -116,30 +154,33 @@ fn Plain.store_number(edit self, address: Int, bits: u64) {
   @numbers_since_meeting.add(address)
 }
 
-fn Plain.collect(edit self, number: Int) -> Text? {
+fn Plain.collect(edit self, number: Int, edit family: Family) -> Text? {
   @meet()
   child = @children[number - 1].take() else panic("the caller checked")
-  @output.add(child.ending.output)
-  if child.ending.fault is some(fault) { return fault }
-  @tell_children(number, child.changed)
+  ending = child.run(edit family)
+  if family.overrun is some(fault) { return fault }
+  @output.add(ending.output)
+  if ending.fault is some(fault) { return fault }
+  changed = changes(child.cells, ending.cells, ending.numbers)
+  @tell_children(number, changed)
 
   var clashes = List<Text>()
   for rival in 0..=@children.size {
-    if @clash(number, child, rival) is some(clash) { clashes.push(clash) }
+    if @clash(number, child, changed, rival) is some(clash) { clashes.push(clash) }
   }
 
   if not clashes.is_empty() { return clashes.join("; ") }
-  for address, value in child.changed { @cells[address] = value }
-  @numbers.add_all(child.changed_numbers)
-  @added.extend(child.ending.added)
+  for address, value in changed { @cells[address] = value }
+  @numbers.add_all(changed_numbers(child.cells, ending.cells, ending.numbers))
+  @added.extend(ending.added)
   @at_last_meeting = @cells
   none
 }
 
-fn Plain.clash(self, number: Int, child: Child, rival: Int) -> Text? {
+fn Plain.clash(self, number: Int, child: Child, its_changes: Cells, rival: Int) -> Text? {
   name = if rival == 0 { "{@id}" } else { "{@id}.{rival}" }
-  for address in child.changed.keys().sorted() {
-    value = byte(child.changed, address)
+  for address in its_changes.keys().sorted() {
+    value = byte(its_changes, address)
     for (author, changed) in reverse child.rivals {
       if author == rival and changed.get(address) is some(theirs) and theirs != value {
         return "conflict at byte {address}: process {name} wrote {theirs} and process {@id}.{number} wrote {value}"

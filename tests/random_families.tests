@@ -49,15 +49,16 @@ fn run_kernel(
   inputs: Cells,
   schedule: Schedule,
   totals: Inherited,
-) -> (Memory, Totals, Text, Text?) {
+  limit: Int?,
+) -> (Memory, Totals, Text, Text?, Int) {
   var declared = Declarations.new()
   for name, edges in totals.edges { declared.add(name, edges) }
   memory = memory_of(inputs)
-  outcome = run(Script.new(ops), memory, schedule, declared) catch stopped {
-    return (stopped.memory, stopped.totals, stopped.output, "{stopped.fault}")
+  outcome = run(Script.new(ops), memory, schedule, declared, limit) catch stopped {
+    return (stopped.memory, stopped.totals, stopped.output, "{stopped.fault}", stopped.steps)
   }
 
-  (outcome.memory, outcome.totals, outcome.output, none)
+  (outcome.memory, outcome.totals, outcome.output, none, outcome.steps)
 }
 
 fn random_family(seed: Int) -> List<Op> {
@@ -84,13 +85,18 @@ fn random_crowd(seed: Int) -> List<Op> {
 }
 
 // Returns how the family ended.
-fn compare_with_plain(ops: [Op], schedules: [Schedule], empty: Inherited = Inherited {}) -> Ending {
+fn compare_with_plain(
+  ops: [Op],
+  schedules: [Schedule],
+  empty: Inherited = Inherited {},
+  limit: Int? = none,
+) -> Ending {
   inputs = Map.of_pairs([(1, u8(1)), (4096, u8(2))])
-  expected = plain.run("1", ops, inputs, empty)
+  expected = plain.run(ops, inputs, empty, limit)
   readings = empty.edges.map((name, _) => empty.read(expected.added, name))
   for schedule in schedules {
-    (memory, totals, output, fault) = run_kernel(ops, inputs, schedule, empty)
-    expect output == expected.output and fault == expected.fault
+    (memory, totals, output, fault, steps) = run_kernel(ops, inputs, schedule, empty, limit)
+    expect output == expected.output and fault == expected.fault and steps == expected.steps
     expect memory == memory_of(expected.cells)
     expect empty.edges.map((name, _) => spelled(totals.read(name))) == readings
   }
@@ -243,5 +249,53 @@ test "two hundred families' totals agree with the plain kernel's, through every 
   for words in ["conflict", "gave up", "wasn't declared", "a NaN"] {
     expect endings.any(ending => ending.output.contains(words))
     expect endings.any(ending => ending.fault is some(fault) and fault.contains(words))
+  }
+}
+
+// A small family of several generations, whose processes often give up before they've collected.
+fn random_deserters(edit rng: random.Rng, depth: Int) -> List<Op> {
+  var ops: List<Op> = [:survive, :store(rng.below(2), u8(rng.below(3)))], children = List<Int>()
+  for child in 1..=rng.below(if depth == 0 { 1 } else { 4 }) {
+    ops.push(:start(random_deserters(edit rng, depth - 1)))
+    children.push(child)
+  }
+
+  rng.shuffle(edit children)
+  for child in children {
+    ops.push(if rng.chance(0.3) { :give_up } else { :collect(child) })
+  }
+
+  ops + [:print(0)]
+}
+
+test "small families end as the plain kernel's do, at every limit" {
+  set_time_limit(120s)
+  seed = each(0..30)
+  var rng = random.new(seed)
+  family = random_deserters(edit rng, 3)
+  schedules = [
+    Schedule {},
+    Schedule { cores: 1, quantum: 1 },
+    Schedule { cores: 3, quantum: 4, order: :shuffled(seed) },
+  ]
+
+  unlimited = compare_with_plain(family, schedules)
+  expect compare_with_plain(family, schedules, limit: unlimited.steps) == unlimited
+  for limit in 1..unlimited.steps {
+    ending = compare_with_plain(family, schedules, limit: limit)
+    expect ending.steps == limit and ending.fault is some(fault) and fault.contains("refused")
+  }
+}
+
+test "any family under any schedule and limit ends as the plain kernel's does" (
+  seed: Int,
+  schedule: Schedule,
+) {
+  set_time_limit(120s)
+  var rng = random.new(seed)
+  family = with_totals(edit rng, random_family(seed))
+  needed = compare_with_plain(family, [], twelve_totals()).steps
+  for limit in [1 + rng.below(needed), needed] {
+    _ = compare_with_plain(family, [schedule], twelve_totals(), limit)
   }
 }
