@@ -1,10 +1,18 @@
-// Times the kernel on the shapes of work that strain it, and checks each answer.
+// Times the kernel on the shapes of work that strain it, and checks each answer. Each is timed with
+// no limit on its steps, and then with one that it just fits.
 import repeatable { Call, Declarations, Memory, Outcome, Process, Program, Schedule, Totals, run }
 
 // `fan` starts `count` children, collects them all, and does that `rounds` times over.
-type Work = fan(Fan) | tree(Tree) | straggler(Straggler) | leaf(Job, Int)
+type Work = fan(Fan) | tree(Tree) | straggler(Straggler) | leaf(Job, Int) | steps(Steps)
 
-data Fan { job: Job, count: Int, rounds: Int = 1, started: Int = 0, collected: Int = 0 }
+data Fan {
+  job: Job,
+  count: Int,
+  rounds: Int = 1,
+  in_steps: Bool = false,
+  started: Int = 0,
+  collected: Int = 0,
+}
 
 // Splits a range of slots between two children, down to single ones, which store their index.
 // If it's lopsided, the first child gets just one.
@@ -13,6 +21,9 @@ data Tree { from: Int, to: Int, is_lopsided: Bool = false, calls: Int = 0 }
 // Starts one child, sets byte 0 to 2, and starts `count` more that set it to 1. The first child is
 // collected last, so the 2 stays in the history, though the others all saw it.
 data Straggler { count: Int, calls: Int = 0 }
+
+// Does the job `compute`, a little in each of many steps.
+data Steps { index: Int, x: F64, done: Int = 0 }
 
 // What each child of a fan does, given its index.
 type Job =
@@ -38,6 +49,7 @@ Work is Program {
       :fan(fan) => fan.step(edit process)
       :tree(tree) => tree.step(edit process)
       :straggler(straggler) => straggler.step(edit process)
+      :steps(steps) => steps.step(edit process)
       :leaf(job, index) => {
         do_job(job, index, edit process)
         :return_to_parent
@@ -60,7 +72,17 @@ fn Fan.step(edit self, edit process: Process) -> Call<Work> {
 
   if @job is :add_to_own_band { process.add_to_total("rate", F64(@started)) }
   @started += 1
-  :start(:leaf(@job, (@started - 1) % @count))
+  index = (@started - 1) % @count
+  if @in_steps { return :start(:steps(Steps { index, x: F64(index) })) }
+  :start(:leaf(@job, index))
+}
+
+fn Steps.step(edit self, edit process: Process) -> Call<Work> {
+  @x = computed(@x, compute_steps / many)
+  @done += 1
+  if @done < many { return :keep_running }
+  process.store_float(8 * @index, @x)
+  :return_to_parent
 }
 
 fn Tree.step(edit self, edit process: Process) -> Call<Work> {
@@ -101,16 +123,16 @@ fn do_job(job: Job, index: Int, edit process: Process) {
     :grow_block_singly => for at in block..block + 8 * block_floats by 8 {
       process.store_float(at, process.load_float(at) + 1.0)
     }
-    :compute => process.store_float(8 * index, computed(index))
+    :compute => process.store_float(8 * index, computed(F64(index)))
     :add_tenths => for _ in 0..many { process.add_to_total("rate", 0.1) }
     :add_to_own_total => process.add_to_total("total {index + 1}", F64(index + 1))
     :add_to_own_band => process.add_to_total("rate", F64(index))
   }
 }
 
-fn computed(index: Int) -> F64 {
-  var x = F64(index)
-  for _ in 0..compute_steps { x = x * 0.999_999_99 + 1.0 }
+fn computed(start: F64, times: Int = compute_steps) -> F64 {
+  var x = start
+  for _ in 0..times { x = x * 0.999_999_99 + 1.0 }
   x
 }
 
@@ -145,11 +167,28 @@ fn time_totals(
 
 fn timed(workload: Str, work: Work, take inputs: Memory, take declared: Declarations) -> Outcome {
   start = Clock.monotonic()
-  outcome = run(work, inputs, totals: declared)
+  outcome = run(work, inputs.snapshot(), totals: declared)
   taken = Clock.monotonic() - start
-  Console.print("{"{taken.ms()}".pad_start(6)} ms  {workload}")
-  if taken > time_limit { fail TooSlow { workload } }
+  limited = run(work, inputs, totals: declared, step_limit: outcome.steps)
+  taken_limited = Clock.monotonic() - start - taken
+  Console.print("{column(taken)}{column(taken_limited)}  {workload}")
+  if max(taken, taken_limited) > time_limit { fail TooSlow { workload } }
+  if limited.memory != outcome.memory or limited.totals != outcome.totals {
+    fail WrongAnswer { workload }
+  }
+
   outcome
+}
+
+fn column(taken: Duration) -> Text { "{taken.ms()} ms".pad_start(9) }
+
+fn time_small_steps() {
+  workload = "the same, in 100,000 steps each"
+  fan = Fan { job: :compute, count: 64, in_steps: true }
+  outcome = timed(workload, :fan(fan), Memory.new(512), Declarations.new())
+  if outcome.steps != 6_400_129 or outcome.memory.load_float(8 * 63) != computed(63.0) {
+    fail WrongAnswer { workload }
+  }
 }
 
 fn with_every_page_written(size: Size) -> Memory {
@@ -204,12 +243,14 @@ fn time_all_totals() {
 }
 
 fn main() {
+  Console.print(" no limit  limited")
   time(
     "64 children that compute",
     :fan(Fan { job: :compute, count: 64 }),
     Memory.new(512),
-    memory => memory.load_float(8 * 63) == computed(63),
+    memory => memory.load_float(8 * 63) == computed(63.0),
   )
+  time_small_steps()
 
   for (how, job) in [("a page", Job.grow_block), ("a float", Job.grow_block_singly)] {
     time(

@@ -1,8 +1,10 @@
 // Stet's tests run a round's processes one after another, so this is what checks them on real
 // threads. Large random families fight over a few pages and add to the same totals, and every
-// schedule has to end as one core does.
+// schedule has to end as one core does, even if it runs out of steps halfway.
 import random
-import repeatable { Call, Declarations, Fault, Memory, Outcome, Process, Program, Schedule, run }
+import repeatable {
+  Call, Declarations, Fault, Memory, Outcome, Process, Program, Schedule, Stopped, run,
+}
 
 const memory_size = 64 * 1024
 const generations = 3
@@ -59,16 +61,21 @@ fn Churn.collect_any(edit self) -> Call<Churn>? {
   :collect(@uncollected.swap_remove(@rng.below(@uncollected.size)))
 }
 
-fn run_family(seed: Int, schedule: Schedule) -> Outcome {
+fn run_family(seed: Int, schedule: Schedule, limit: Int? = none) -> Outcome {
   var declared = Declarations.new()
   for n in 0..total_count {
     declared.add("total {n}", List.filled_by(n, i => F64(i) / 8.0))
   }
 
-  run(Churn { rng: random.new(seed), depth: 0 }, Memory.new(memory_size), schedule, declared)
+  run(Churn { rng: random.new(seed), depth: 0 }, Memory.new(memory_size), schedule, declared, limit)
 }
 
 data Failed { why: Text }
+
+fn stop_family(seed: Int, schedule: Schedule, limit: Int) -> Stopped {
+  _ = run_family(seed, schedule, limit) catch Stopped(stopped) { return stopped }
+  fail Failed { why: "family {seed} should have run out of steps" }
+}
 
 fn main() {
   for seed in 0..10 {
@@ -81,9 +88,16 @@ fn main() {
       together = run_family(seed, Schedule { cores, quantum: 20, order: :shuffled(seed + cores) })
       if together.memory != alone.memory
           or together.output != alone.output
-          or together.totals != alone.totals {
+          or together.totals != alone.totals
+          or together.steps != alone.steps {
         fail Failed { why: "family {seed} ended differently on {cores} cores" }
       }
+    }
+
+    limit = alone.steps / 2
+    shuffled = Schedule { quantum: 20, order: :shuffled(seed) }
+    if stop_family(seed, shuffled, limit) != stop_family(seed, Schedule { cores: 1 }, limit) {
+      fail Failed { why: "family {seed} ran out of steps differently on many cores" }
     }
   }
 }
