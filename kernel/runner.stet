@@ -27,7 +27,7 @@ internal type Runner<P: Program> {
   claim every method { identical(@task.id, old @task.id) }
 
   // Only its own steps and collects change a task. A report that arrives doesn't.
-  claim every method except [run, advance] { identical(@task, old @task) }
+  claim every method except [run, advance, collect] { identical(@task, old @task) }
 
 internal fn Runner.new(take task: Task<P>, allowance: Allowance = :unlimited) -> Runner<P> {
   Runner { task, reports: Map(), trail: Trail.new(), allowance }
@@ -100,17 +100,23 @@ internal fn Runner.advance(edit self) -> Task<P>? {
   proved require @can_run()
   claim if result is some(child) { child.id.is_child_of(@task.id) }
 
-  if @task.state is :collecting(child) and @reports.swap_remove(child) is some(finished) {
-    Finished { report, trail } = take finished
-    @task.collect(report)
-    @trail.add_child(child, trail)
-    if @allowance is not :at_most(_) { @trail.forget_takers() }
+  if @task.state is :collecting(child) {
+    @collect(child)
+    if not @can_run() { return none }
   }
 
-  if @task.state is not :running or not @has_room_for(1) { return none }
   @own_steps += 1
   @trail.add_step()
   @task.step()
+}
+
+fn Runner.collect(edit self, child: Size) {
+  proved require @task.state is :collecting(awaited) and awaited == child
+
+  Finished { report, trail } = @reports.swap_remove(child) else panic("the task can run")
+  @task.collect(report)
+  @trail.add_child(child, trail)
+  if @allowance is not :at_most(_) { @trail.forget_takers() }
 }
 
 // Notes in the trail each child that the task ended without collecting, and returns those that have
