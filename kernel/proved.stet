@@ -215,7 +215,8 @@ internal fn run_beside_twin<P: Program>(
   var started = List<Task<P>>(), twins_started = List<Task<P>>()
   for event in events {
     invariant identical(runner.task, twin.task) and identical(started, twins_started)
-    invariant identical(runner.trail, twin.trail) and runner.allowance == twin.allowance
+    invariant identical(runner.trail, twin.trail)
+    invariant runner.allowance == twin.allowance
     invariant every child, report in runner.reports {
       identical(twin.reports.get(child), some(report))
     }
@@ -256,6 +257,41 @@ internal fn preempt_beside_twin<P: Program>(
   }
 
   (started, twins_started)
+}
+
+// An allowance changes nothing that fits in it, and refuses all that doesn't. A step counts as one
+// however it ends, and a collect as just the child's steps, whatever comes of it. The twin is a
+// bare task, which has no limit. This returns the steps that it took, and the child that each
+// started.
+internal fn limit_beside_twin<P: Program>(
+  edit runner: Runner<P>,
+  edit twin: Task<P>,
+) -> (Int, Task<P>?, Task<P>?) {
+  spec steps_before = old runner.trail.steps + (old runner).awaited_steps()
+
+  proved require identical(runner.task, twin) and twin.state is not :ended(_)
+  proved require if twin.state is :collecting(child) { runner.reports.has(child) }
+  claim if runner.allowance.covers(steps_before + result.0) {
+    identical(runner.task, twin) and identical(result.1, result.2)
+  }
+
+  claim if runner.allowance.covers(steps_before + result.0) {
+    runner.trail.steps == steps_before + result.0
+      and runner.own_steps == old runner.own_steps + result.0
+  }
+
+  claim runner.allowance.covers(steps_before + result.0) or runner.needs_more()
+
+  if twin.state is :collecting(child) { twin.collect(copy runner.reports[child].report) }
+  started = if runner.can_run() { runner.advance() } else { none }
+
+  // If there was room for a collect but for no step, the runner has only collected, as the twin
+  // has.
+  prove if runner.allowance.covers(steps_before) and not runner.allowance.covers(steps_before + 1) {
+    identical(runner.task, twin)
+  }
+
+  if twin.state is :running { (1, started, twin.step()) } else { (0, started, none) }
 }
 
 // Whatever fault keeps a child from being merged, the parent's program is asked about it once, and
