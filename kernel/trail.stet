@@ -66,6 +66,7 @@ internal fn Trail.taker(self, owner: Pid, index: Int) -> Pid {
 
   var taker = owner, visits: [Visit] = @visits, at = index
   while visits.first_where(each => each.from <= at < each.to) is some(visit) {
+    // Each pass goes down a generation, and is still asking about the same step.
     invariant identical(taker_in(visits, taker, at), taker_in(@visits, owner, index))
 
     taker = taker.child(visit.child)
