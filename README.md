@@ -146,7 +146,7 @@ every rival:
 A process also faults if it uses a bad address, fails with a `BadTotal`, collects a child that it
 doesn't have, returns without collecting one, or fails with `GaveUp { reason }`. A fault ends the
 parent that collects it too, and so on up, until `run` fails with
-`Stopped { fault, memory, totals, output }`. To carry on instead, give your Program a
+`Stopped { fault, memory, totals, output, steps }`. To carry on instead, give your Program a
 `recover(edit self, fault: Fault) -> Bool` that returns true.
 
 A panic in a step isn't a fault. It ends the whole program, and if several processes would panic, the
@@ -160,6 +160,30 @@ is judged by itself, even if it overlaps another, and one that ends up as it was
 
 Other bytes count one at a time, so don't store a number by `store_bytes`. How the inputs were stored
 doesn't matter.
+
+## A limit on steps
+A process that cycles for ever hangs the run, unless you give it a limit, as in
+`run(first, inputs, step_limit: 1_000_000)`. A run that needs more steps than that fails with a
+`Stopped` whose problem is `:out_of_steps(limit)`, and nobody is asked to recover:
+
+    process 1.37 was refused a step, as the run had reached its limit of 1000000
+
+The limit is an Int of 1 or more, for the whole run. Every step of every process counts as one, even
+if it fails, or its process faults, conflicts or is left behind. Waiting, merging and recovering
+aren't steps. A run that fits, even exactly, ends as it would with no limit. To help you choose one,
+an `Outcome` and a `Stopped` both have the run's `steps`. For a run that ran out, that's the limit.
+
+**A step can't be interrupted, so one that never ends still hangs the run.** Take a step for each
+iteration, and don't loop inside one until it converges.
+
+A run that runs out has the same fault, memory, totals and output under every schedule. For that,
+steps count in one fixed order: as if a child ran only while its parent waited to collect it. So if
+you collect 100 scenarios in order and the 37th cycles, you get the results of the first 36. Children
+that were left behind count after process 1 has ended, in the order in which they were left. If they
+use up the limit, that's the run's fault, however process 1 ended.
+
+Children still run side by side. So before a run that doesn't fit stops, it may do several times its
+limit's worth of work, and throw away what doesn't count. A step among those can still panic or hang.
 
 ## Costs
 A snapshot takes constant time. A process copies a page of 4 KiB when it first writes to it, and only
@@ -176,11 +200,16 @@ for each band that isn't empty. A start shares all the totals in constant time. 
 at the totals and bands that the child added to or merged, and finds each in logarithmic time. A
 reading lists every band, so it takes longer with more edges.
 
+A run that fits in its limit takes about as long as with none. A limit needs about 50 bytes for each
+collected process, until process 1 collects that branch of the family, and a few hundred for each that
+was left behind.
+
 bench/main.stet gave these times, on a Xeon. Each is the median of 7 runs.
 
 | Work | 1 core | 4 cores |
 |-|-:|-:|
 | 64 children that only compute | 2.1 s | 0.6 s |
+| The same, in 100,000 steps each, with no limit or one that just fits | 2.5 s | 0.5 s |
 | 64 children rewrite 256 MiB 4 times, by `load_floats` and `store_floats` | 0.9 s | 0.4 s |
 | The same, by `load_float` and `store_float` | 1.6 s | 0.7 s |
 | 100,000 children store a number each | 0.2 s | 0.2 s |
@@ -244,6 +273,17 @@ It's only tested that each rival is listed once and in order, and what the messa
   a fault reports it, and offers no changes.
 - Collecting a child that faulted or conflicts gives that fault to the parent's `recover`, whatever
   its kind. The parent goes on if the answer is true, and otherwise ends with the same fault.
+
+**A limit on steps.** These parts are proved, of one process and the steps that it's allowed:
+- A step counts as one however it ends, and a collect adds just the child's steps, whatever comes of
+  it. The count is the same however the process is preempted, and however late its children end.
+- A step or a collect that fits does just what it would with no limit. One that doesn't fit isn't
+  made, and the process then reports that a step was refused.
+
+It's only tested that these add up for a whole family: that a run that fits is unchanged, that one
+that doesn't always stops, which process it names, and the `steps` in a result. Random families are
+compared with the plain kernel, small ones at every limit, and bench/runaways.stet has families that
+would never end.
 
 **Memory.** Proved:
 - Collecting a child that conflicts or faulted leaves every byte of its parent as it was.
