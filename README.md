@@ -201,8 +201,8 @@ at the totals and bands that the child added to or merged, and finds each in log
 reading lists every band, so it takes longer with more edges.
 
 A run that fits in its limit takes about as long as with none. A limit needs about 50 bytes for each
-collected process, until process 1 collects that branch of the family, and a few hundred for each that
-was left behind.
+collected process, until process 1 collects that branch of the family, and keeps a small record of each
+that was left behind.
 
 bench/main.stet gave these times, on a Xeon. Each is the median of 7 runs.
 
@@ -277,13 +277,13 @@ It's only tested that each rival is listed once and in order, and what the messa
 **A limit on steps.** These parts are proved, of one process and the steps that it's allowed:
 - A step counts as one however it ends, and a collect adds just the child's steps, whatever comes of
   it. The count is the same however the process is preempted, and however late its children end.
-- A step or a collect that fits does just what it would with no limit. One that doesn't fit isn't
-  made, and the process then reports that a step was refused.
+- A step or a collect that fits does just what it would with no limit. None takes the count past
+  what's allowed, and at one that would, the process reports that a step was refused.
 
 It's only tested that these add up for a whole family: that a run that fits is unchanged, that one
-that doesn't always stops, which process it names, and the `steps` in a result. Random families are
-compared with the plain kernel, small ones at every limit, and bench/runaways.stet has families that
-would never end.
+that doesn't always stops, which process it names and with what results, and the `steps` in a result.
+Random families are compared with the plain kernel, small ones at every limit, and
+bench/runaways.stet has families that would never end.
 
 **Memory.** Proved:
 - Collecting a child that conflicts or faulted leaves every byte of its parent as it was.
