@@ -228,8 +228,10 @@ quadratic: 5 to 6 s for n = 20,000. It's also quadratic if n children all differ
 each conflict names all the earlier ones: 0.6 s for n = 4,000.
 
 ## What's proved, and what's tested
-The proofs know nothing of a Program but its trait, and are about calls that return. They don't rule
-out a panic or a hang. The laws about several calls are in kernel/proved.stet.
+The proofs hold for any Program, but don't rule out a panic or a hang. They're about one process at a
+time, and its meetings with its children. **Nothing is proved of what `run` returns:** it's only tested
+that it has process 1's memory, totals and output, and fails when process 1 faults. The laws about
+several calls are in kernel/proved.stet.
 
 **The same result under every schedule.** These parts are proved:
 - A process that's preempted after every step ends up just as one that has a single long turn.
@@ -245,8 +247,11 @@ that has no pages and no scheduler (tests/), and larger ones are run on real thr
 compiler refuses a step that uses a clock, a file or any other port, and test/misuse.sh checks that it does.
 
 **What counts as changed.** Proved:
-- A byte counts exactly when it differs from what was there, or is part of a stored number that
-  differs in any byte. That's so for a child at its return, and for a parent at each start or collect.
+- When a child returns, a byte counts exactly when it differs from the child's snapshot, or is part of
+  a number that the child stored or merged, and that differs in any byte.
+- A parent's own writes are judged likewise at each start or collect, but only those since the one
+  before. A number that it stored earlier doesn't count whole. So if it stores an Int, starts a child,
+  and each then changes a different byte of that Int by `store_byte`, both changes are kept.
 - Each Int or float that's stored in a `Memory` is noted as a number, and nothing else is.
 - A process never forgets a number, and a merge adds just those that the child changed. So one that
   was stored at any depth is whole in each process that merges it.
@@ -260,10 +265,10 @@ It's only tested that the way in which the inputs were stored doesn't matter.
   competes with nobody.
 - If a parent starts two children that only store, and collects them in order, they can conflict with
   each other only at a byte that the stores of both cover. In other families that's only tested.
-- A child that returned is refused exactly when it changed a byte to one value, and missed a change
-  of that byte to another. It misses the changes of each sibling that returned and is collected
-  after it starts, and its parent's, as they stand at each later start or collect. A child with no
-  rival is merged.
+- A child that returned is refused if it has a rival, and is merged otherwise. A rival changed one of
+  the same bytes to another value. It can be a sibling that returned, and was collected between this
+  child's start and its collection. Or it can be the parent, by its writes as they stood at any start
+  or collect after this child's start.
 - The `Fault` has the process numbers of the child and of every rival.
 
 It's only tested that each rival is listed once and in order, and what the message says.
@@ -274,7 +279,8 @@ It's only tested that each rival is listed once and in order, and what the messa
 - Collecting a child that faulted or conflicts gives that fault to the parent's `recover`, whatever
   its kind. The parent goes on if the answer is true, and otherwise ends with the same fault.
 
-**A limit on steps.** These parts are proved, of one process and the steps that it's allowed:
+**A limit on steps.** These parts are proved of one process, given how many steps it's allowed.
+Working out that number from the run's limit is only tested.
 - A step counts as one however it ends, and a collect adds just the child's steps, whatever comes of
   it. The count is the same however the process is preempted, and however late its children end.
 - A step or a collect that fits does just what it would with no limit. None takes the count past
@@ -292,7 +298,7 @@ bench/runaways.stet has families that would never end.
 - A store to a `Memory` changes only its own bytes. It fails, and changes nothing, exactly when some
   of those are outside the memory. Bytes and Ints load as they were stored, and a float loads from
   the bits that it was stored as.
-- Two memories are `==` exactly when their sizes and pages are the same.
+- Two memories are `==` exactly when they have the same size, and the same bytes in every page.
 
 It's only tested that `store_floats` and `load_floats` agree with one float at a time, and that a
 `Process` passes each load and store on to its memory.
@@ -306,22 +312,23 @@ It's only tested that `store_floats` and `load_floats` agree with one float at a
   each value that it added or merged exactly once, and no others. Collecting a child that faulted or
   conflicts leaves the parent's totals untouched.
 - A reading has the count, the bands, the lowest and the highest of just the values that reached the
-  total. Its sum and mean are worked out from their exact sum, and are never minus zero.
+  total. The total keeps their exact sum, and a reading's sum and mean are never minus zero.
 - The same values and tags give the same reading, in any order and however they were merged.
 - Two `Totals` are `==` exactly when their names, edges and readings are the same.
 
-It's only tested that the exact sum and mean are rounded correctly, which the `big` package does, and
-that a run's result has process 1's totals. So are the names in errors, and what totals cost. The plain
-kernel keeps every value, and rounds by the `math` package.
+Turning that exact sum into a reading's `sum` and `mean` is only tested: the division, the rounding,
+and the infinity for a sum that's too large. The tests compare them with the plain kernel, which keeps
+every value and rounds by other code. The names in errors, and what totals cost, are only tested too.
 
-**Only touched pages are compared.** Proved: a page counts as touched only if the process stored to it
-or merged a change to it. When a child returns, the number of pages that are compared with its
-snapshot is at most the number that it touched up to its last start or collect, plus those that it
-has written since. A start or a collect likewise compares only as many of the parent's pages as it
-has written since the one before. That counts the calls of the one function that finds a page's
-changes, and leaves out the 64 bytes on each side that are compared if a number crosses the page's
-edge. It's only tested that the rest of a start or a collect doesn't grow with the memory, or with
-the number of siblings that agree.
+**Only touched pages are compared.** Proved:
+- A page counts as touched only if the process stored to it or merged a change to it.
+- When a child returns, it searches no more pages for changes than it touched up to its last start or
+  collect, plus those that it has written since.
+- At a start or a collect, a parent searches no more pages than it has written since the one before.
+
+Those counts leave out checking the changes against rivals, merging them, and the 64 bytes on each side
+that are compared if a number crosses a page's edge. It's only tested that the rest of a start or a
+collect doesn't grow with the memory, or with the number of siblings that agree.
 
 **Process numbers and output.** Proved: a start gives the child its parent's number followed by the
 next in order, and a collect adds all of the child's output after its parent's. Printing, and how a
