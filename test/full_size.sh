@@ -1,7 +1,7 @@
 #!/bin/sh
 # Runs the benchmarks, which check their own answers. A workload that has become quadratic times out.
 set -e
-stet build bench/main.stet -o tmp/bench
-timeout 100 tmp/bench
-stet build bench/runaways.stet -o tmp/runaways
-timeout 100 tmp/runaways
+for name in main runaways footprint; do
+  stet build bench/$name.stet -o tmp/bench-$name
+  timeout 100 tmp/bench-$name
+done
