@@ -56,6 +56,12 @@ internal type History {
   claim every child in @uncollected { @oldest_child <= child <= @last_child }
   claim @oldest_child == @last_child + 1 or @uncollected.has(@oldest_child)
 
+  // Nothing is kept, for any page, once every uncollected child has seen it.
+  claim every _, past in @pages {
+    past.entries.size > 0
+      and every i in 0..past.entries.size { past.entries[i].last_child >= @oldest_child }
+  }
+
   // A write that a child missed is kept until that child is collected.
   claim every method {
     every child in @uncollected {
