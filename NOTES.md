@@ -34,6 +34,8 @@ None.
     ends. That's the whole run's fault and not a child's, so nobody is asked to recover from it.
 18. Every step of every process counts as one, even if it fails, or its process faults, conflicts or
     is left behind. Waiting, merging and recovering aren't steps.
+19. A parent keeps no change that every uncollected child has seen, and saving that memory never loses
+    a conflict.
 
 ## Other rules
 - Rule 1 doesn't cover a panic, which ends the whole program. The schedule decides which of two

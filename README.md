@@ -187,8 +187,9 @@ limit's worth of work, and throw away what doesn't count. A step among those can
 
 ## Costs
 A snapshot takes constant time. A process copies a page of 4 KiB when it first writes to it, and only
-those pages are compared. A parent keeps each changed page at least as long as a child that hasn't
-seen it is uncollected, and drops them all once it has collected every child. Changes and output are
+those pages are compared. A parent keeps each changed page only while a child that hasn't seen it is
+uncollected. So keeping 512 children going at a time takes about as much memory as batches of 512 do,
+but one child that stays uncollected holds on to every change since its start. Changes and output are
 passed up once for each generation.
 
 Noting where numbers are takes almost no room while a page's lie end to end and are stored in rising
