@@ -192,6 +192,10 @@ uncollected. So keeping 512 children going at a time takes about as much memory 
 but one child that stays uncollected holds on to every change since its start. Changes and output are
 passed up once for each generation.
 
+Loads and stores take about as long however far apart a table's rows are. But a page that the process
+only reads is found in a tree, so a load from one takes about twice as long beyond the first 16 MiB,
+and four times as long near the end of 64 PiB.
+
 Noting where numbers are takes almost no room while a page's lie end to end and are stored in rising
 order. Otherwise the page needs a bitmap of 520 bytes, and work that does nothing but store such
 numbers takes up to twice as long.

@@ -86,4 +86,5 @@ fn main() {
     passes: 1000,
   )
   compare(30_000, [226, 227].map(pages => 4096 * pages), columns: 1, passes: 100)
+  compare(1000, [19_200, 1 << 12, 1 << 18, 1 << 24, 1 << 36], columns: 8, passes: 2000)
 }

@@ -21,7 +21,8 @@ internal spec fn Written.draft(self) -> Draft {
 
 type Slot { number: Size = 0, page: Draft? = none }
 
-// At most half of the slots are in use. `places` says which slot has each page.
+// At most a quarter of the slots are in use, so that a search seldom looks at a second. `places`
+// says which slot has each page.
 internal type PrivatePages {
   slots: List<Slot>,
   internal readonly count: Size,
@@ -72,8 +73,12 @@ internal fn PrivatePages.new(capacity: Size = first_capacity) -> PrivatePages {
   }
 }
 
+// One multiplication isn't enough. It takes evenly spaced pages to evenly spaced slots, and for
+// some spacings those bunch together. Folding the high bits in, and multiplying again, breaks the
+// pattern.
 inline fn first_slot(number: Size, capacity: Size) -> Int {
-  Int((u64(number) *% golden_ratio) >> 32) & (capacity - 1)
+  spread = u64(number) *% golden_ratio
+  Int(((spread ^ (spread >> 32)) *% golden_ratio) >> 32) & (capacity - 1)
 }
 
 // Returns the slot that has this page, or else the empty one where it belongs.
@@ -117,7 +122,7 @@ internal fn PrivatePages.add(edit self, number: Size, take page: Draft) {
   claim @entry(number) == page and @count == old @count + 1
   claim every other: Size { other == number or @entry(other) == (old self).entry(other) }
 
-  if 2 * (@count + 1) > @slots.size { @grow() }
+  if 4 * (@count + 1) > @slots.size { @grow() }
   @insert(number, page)
 }
 

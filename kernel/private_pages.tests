@@ -18,8 +18,8 @@ fn mean_search(rows: Int, stride: Int, first: Int = 0) -> F64 {
   F64(passed) / F64(numbers.size)
 }
 
-// Pages that were placed at random would give about 1, when the table is at its fullest.
-const longest_mean = 3.0
+// Pages that were placed at random would give about 0.3, when the table is at its fullest.
+const longest_mean = 1.0
 
 test "searches are short for every width of a table, up to 10,000 floats" {
   set_time_limit(120s)
