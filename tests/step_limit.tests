@@ -1,7 +1,7 @@
 // Runs that have a limit on their steps. The benchmark has the large ones.
 import /kernel/script { Op, Script }
 import /repeatable {
-  Call, Declarations, Fault, Memory, Outcome, Process, Program, Schedule, Stopped, run,
+  Call, Declarations, Fault, GaveUp, Memory, Outcome, Process, Program, Schedule, Stopped, run,
 }
 
 fn each_schedule() -> Schedule {
@@ -162,4 +162,51 @@ test "children that were left behind can stop a run whose first process returned
   stopped = stop_of(() => run_within(script, limit, each_schedule()))
   expect_refused(stopped, id, limit)
   expect stopped.memory.load_byte(0) == 7
+}
+
+// A `parent` starts a child with bad data and one that cycles, and collects the first. A `survivor`
+// starts a `deserter`, which leaves a cycling child behind, and recovers from its fault. Each
+// counts its steps.
+type Role = parent(Int) | bad_data | cycle | survivor(Int) | deserter(Int)
+
+Role is Program {
+  fn step(edit self, edit _process: Process) -> Call<Role> {
+    (next, call): (Role, Call<Role>) = match self {
+      :parent(0) => (:parent(1), :start(:bad_data))
+      :parent(1) => (:parent(2), :start(:cycle))
+      :parent(_) => (:cycle, :collect(1))
+      :survivor(0) => (:survivor(1), :start(:deserter(0)))
+      :survivor(1) => (:survivor(2), :collect(1))
+      :survivor(_) => (:cycle, :return_to_parent)
+      :deserter(0) => (:deserter(1), :start(:cycle))
+      :deserter(_) | :bad_data => fail GaveUp { reason: "bad data" }
+      :cycle => (:cycle, :keep_running)
+    }
+
+    self = next
+    call
+  }
+
+  fn recover(edit self, _fault: Fault) -> Bool { self is :survivor(_) }
+}
+
+test "running out of steps doesn't hide the fault that had already ended process 1" {
+  limit = each(4, 1000)
+  stopped = stop_of(() => run_within(Role.parent(0), limit, each_schedule()))
+  expect_refused(stopped, "1.2", limit)
+  expect "{stopped}"
+    == "process 1.2 was refused a step, as the run had reached its limit of {limit}"
+      + "; process 1 had already ended with this fault: process 1.1 gave up: bad data"
+}
+
+test "there's no second fault if process 1 hadn't got to it" {
+  stopped = stop_of(() => run_within(Role.parent(0), 3, each_schedule()))
+  expect_refused(stopped, "1.1", 3)
+  expect "{stopped}" == "{stopped.fault}"
+}
+
+test "there's no second fault if process 1 recovered from it" {
+  stopped = stop_of(() => run_within(Role.survivor(0), 1000, each_schedule()))
+  expect_refused(stopped, "1.1.1", 1000)
+  expect "{stopped}" == "{stopped.fault}"
 }
