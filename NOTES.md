@@ -36,12 +36,15 @@ None.
     is left behind. Waiting, merging and recovering aren't steps.
 19. A parent keeps no change that every uncollected child has seen, and saving that memory never loses
     a conflict.
+20. A run that runs out of steps never hides a fault that had already ended process 1, and gives the
+    same second fault, or none, under every schedule.
 
 ## Other rules
 - Rule 1 doesn't cover a panic, which ends the whole program. The schedule decides which of two
   panics is seen, between a panic and a hang, and whether a step beyond the limit gets to do either.
 - A fault doesn't stop the children that it leaves behind. One of them that never ends hangs a run
-  that has no limit. If they use up a limit, that fault takes the place of process 1's own ending.
+  that has no limit. If they use up a limit, that's the run's fault, and any that process 1 ended
+  with is the `earlier_fault`. No other result has one.
 - For rule 1, steps count against a limit in one fixed order: as if a child ran only while its parent
   waited to collect it. Children that were left behind count after process 1 has ended, in the order
   in which they were left, and siblings by their numbers.

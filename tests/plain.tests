@@ -24,14 +24,23 @@ pub fn Inherited.read(self, added: Values, name: Str) -> Text {
 }
 
 // `numbers` has those that the process stored, or that a merge passed on to it, and `added` has the
-// values that it added or merged. `steps` is how many the whole run had taken.
+// values that it added or merged. `steps` is how many the whole run had taken. If that ran out of
+// steps after process 1 had ended with a fault, `earlier_fault` is that one.
 pub data Ending {
   cells: Cells,
   numbers: Numbers,
   added: Values,
   output: Text,
   fault: Text?,
+  earlier_fault: Text? = none,
   steps: Int,
+}
+
+// The text of the run's result, if it failed.
+pub fn Ending.message(self) -> Text? {
+  fault = try @fault
+  earlier = @earlier_fault else return fault
+  "{fault}; process 1 had already ended with this fault: {earlier}"
 }
 
 // `rivals` has what others changed while this child was uncollected, by their numbers. The parent's
@@ -65,12 +74,15 @@ pub fn run(ops: [Op], cells: Cells, inherited: Inherited, limit: Int?) -> Ending
   var family = Family { limit }
   first = Child { id: "1", ops, cells, inherited }
   ending = first.run(edit family)
+  if family.overrun is not none { return ending }
+
   while not family.left_behind.is_empty() and family.overrun is none {
     child = family.left_behind.remove(0)
     _ = child.run(edit family)
   }
 
-  Ending { ..ending, fault: family.overrun else ending.fault, steps: family.steps }
+  overrun = family.overrun else return Ending { ..ending, steps: family.steps }
+  Ending { ..ending, fault: overrun, earlier_fault: ending.fault, steps: family.steps }
 }
 
 fn Child.run(self, edit family: Family) -> Ending {

@@ -55,7 +55,7 @@ fn run_kernel(
   for name, edges in totals.edges { declared.add(name, edges) }
   memory = memory_of(inputs)
   outcome = run(Script.new(ops), memory, schedule, declared, limit) catch stopped {
-    return (stopped.memory, stopped.totals, stopped.output, "{stopped.fault}", stopped.steps)
+    return (stopped.memory, stopped.totals, stopped.output, "{stopped}", stopped.steps)
   }
 
   (outcome.memory, outcome.totals, outcome.output, none, outcome.steps)
@@ -95,8 +95,8 @@ fn compare_with_plain(
   expected = plain.run(ops, inputs, empty, limit)
   readings = empty.edges.map((name, _) => empty.read(expected.added, name))
   for schedule in schedules {
-    (memory, totals, output, fault, steps) = run_kernel(ops, inputs, schedule, empty, limit)
-    expect output == expected.output and fault == expected.fault and steps == expected.steps
+    (memory, totals, output, message, steps) = run_kernel(ops, inputs, schedule, empty, limit)
+    expect output == expected.output and message == expected.message() and steps == expected.steps
     expect memory == memory_of(expected.cells)
     expect empty.edges.map((name, _) => spelled(totals.read(name))) == readings
   }
@@ -284,7 +284,23 @@ test "small families end as the plain kernel's do, at every limit" {
   for limit in 1..unlimited.steps {
     ending = compare_with_plain(family, schedules, limit: limit)
     expect ending.steps == limit and ending.fault is some(fault) and fault.contains("refused")
+    expect ending.earlier_fault is none or ending.earlier_fault == unlimited.fault
   }
+}
+
+test "a hundred families that are one step short agree with the plain kernel, often on two faults" {
+  set_time_limit(120s)
+  var reported = 0
+  for seed in 0..100 {
+    var rng = random.new(seed)
+    family = random_deserters(edit rng, 3)
+    unlimited = compare_with_plain(family, [])
+    schedules = [Schedule {}, Schedule { cores: 2, quantum: 2, order: :shuffled(seed) }]
+    ending = compare_with_plain(family, schedules, limit: unlimited.steps - 1)
+    if ending.earlier_fault is not none { reported += 1 }
+  }
+
+  expect reported > 20
 }
 
 test "any family under any schedule and limit ends as the plain kernel's does" (
