@@ -146,8 +146,8 @@ every rival:
 A process also faults if it uses a bad address, fails with a `BadTotal`, collects a child that it
 doesn't have, returns without collecting one, or fails with `GaveUp { reason }`. A fault ends the
 parent that collects it too, and so on up, until `run` fails with
-`Stopped { fault, memory, totals, output, steps }`. To carry on instead, give your Program a
-`recover(edit self, fault: Fault) -> Bool` that returns true.
+`Stopped { fault, memory, totals, output, steps, earlier_fault }`. To carry on instead, give your
+Program a `recover(edit self, fault: Fault) -> Bool` that returns true.
 
 A panic in a step isn't a fault. It ends the whole program, and if several processes would panic, the
 schedule decides which does.
@@ -176,11 +176,14 @@ an `Outcome` and a `Stopped` both have the run's `steps`. For a run that ran out
 **A step can't be interrupted, so one that never ends still hangs the run.** Take a step for each
 iteration, and don't loop inside one until it converges.
 
-A run that runs out has the same fault, memory, totals and output under every schedule. For that,
+A run that runs out has the same faults, memory, totals and output under every schedule. For that,
 steps count in one fixed order: as if a child ran only while its parent waited to collect it. So if
 you collect 100 scenarios in order and the 37th cycles, you get the results of the first 36. Children
 that were left behind count after process 1 has ended, in the order in which they were left. If they
-use up the limit, that's the run's fault, however process 1 ended.
+use up the limit, that's the run's `fault`, however process 1 ended. If it had ended with a fault, the
+`Stopped` has that one as its `earlier_fault`, which is none in any other result. Its text gives both:
+
+    process 1.2 was refused a step, as the run had reached its limit of 1000; process 1 had already ended with this fault: process 1.1 gave up: bad data
 
 Children still run side by side. So before a run that doesn't fit stops, it may do several times its
 limit's worth of work, and throw away what doesn't count. A step among those can still panic or hang.

@@ -46,7 +46,7 @@ pub type GaveUp = fault.GaveUp
 // Runs `first` as process 1, on this memory, until it and all its descendants have ended. The
 // totals start empty. If the processes need more than `step_limit` steps between them, the run
 // stops with the fault `out_of_steps`. The final memory, totals, output and number of steps, and
-// the fault if there is one, are the same under every schedule.
+// any faults, are the same under every schedule.
 pub fn run<P: Program>(
   take first: P,
   take inputs: Memory,

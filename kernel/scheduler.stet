@@ -21,11 +21,22 @@ import ./trail { Place, Trail }
 pub data Outcome { memory: Memory, totals: Totals, output: Text, steps: Size, turns: Size }
 
 // The first process ended with a fault, its own or a descendant's, or the run was out of steps.
-// These are the first process's results so far.
-pub data Stopped { fault: Fault, memory: Memory, totals: Totals, output: Text, steps: Size }
+// These are the first process's results so far. If it had already ended with a fault when the steps
+// ran out, that's the `earlier_fault`.
+pub data Stopped {
+  fault: Fault,
+  memory: Memory,
+  totals: Totals,
+  output: Text,
+  steps: Size,
+  earlier_fault: Fault? = none,
+}
 
 pub Stopped is Shown {
-  fn text(self) -> Text { "{@fault}" }
+  fn text(self) -> Text {
+    earlier = @earlier_fault else return "{@fault}"
+    "{@fault}; process 1 had already ended with this fault: {earlier}"
+  }
 }
 
 // Keys are handed out as processes start, so they depend on the schedule, and no program sees one.
@@ -116,7 +127,16 @@ pub fn run<P: Program>(
   process = first.runner.task.process
   totals = process.ledger.totals
   if overrun is some(fault) and limit is some(steps) {
-    fail Stopped { fault, memory: process.space.memory, totals, output: process.output, steps }
+    // The first process's allowance is always exact, so it never ends on a step that doesn't count.
+    earlier_fault = if first.runner.task.state is :ended(own) { own } else { none }
+    fail Stopped {
+      fault,
+      memory: process.space.memory,
+      totals,
+      output: process.output,
+      steps,
+      earlier_fault,
+    }
   }
 
   :ended(ending) =

@@ -194,6 +194,9 @@ test "running out of steps doesn't hide the fault that had already ended process
   limit = each(4, 1000)
   stopped = stop_of(() => run_within(Role.parent(0), limit, each_schedule()))
   expect_refused(stopped, "1.2", limit)
+  expect stopped.earlier_fault is some(fault)
+    and "{fault.process}" == "1.1"
+    and fault.problem == :gave_up("bad data")
   expect "{stopped}"
     == "process 1.2 was refused a step, as the run had reached its limit of {limit}"
       + "; process 1 had already ended with this fault: process 1.1 gave up: bad data"
@@ -202,11 +205,11 @@ test "running out of steps doesn't hide the fault that had already ended process
 test "there's no second fault if process 1 hadn't got to it" {
   stopped = stop_of(() => run_within(Role.parent(0), 3, each_schedule()))
   expect_refused(stopped, "1.1", 3)
-  expect "{stopped}" == "{stopped.fault}"
+  expect stopped.earlier_fault is none and "{stopped}" == "{stopped.fault}"
 }
 
 test "there's no second fault if process 1 recovered from it" {
   stopped = stop_of(() => run_within(Role.survivor(0), 1000, each_schedule()))
   expect_refused(stopped, "1.1.1", 1000)
-  expect "{stopped}" == "{stopped.fault}"
+  expect stopped.earlier_fault is none and "{stopped}" == "{stopped.fault}"
 }
