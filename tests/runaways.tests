@@ -1,0 +1,54 @@
+// Processes that start and collect helpers for ever. A limit has to stop them in little memory, and
+// the benchmark has the large ones.
+import tasks
+import /repeatable { Call, Fault, GaveUp, Memory, Process, Program, Schedule, run }
+
+// Starts these children and collects them in order, so many times over, and then ends.
+data Job {
+  children: List<Job> = [],
+  times: Int? = 1,
+  gives_up: Bool = false,
+  recovers: Bool = false,
+  calls: Int = 0,
+}
+
+Job is Program {
+  fn step(edit self, edit _process: Process) -> Call<Job> {
+    count = @children.size
+    if @times is some(times) and @calls == 2 * count * times {
+      if @gives_up { fail GaveUp { reason: "bad data" } }
+      return :return_to_parent
+    }
+
+    (done, at) = (@calls / (2 * count), @calls % (2 * count))
+    @calls += 1
+    if at < count { :start(@children[at]) } else { :collect(done * count + at - count + 1) }
+  }
+
+  fn recover(edit self, _fault: Fault) -> Bool { @recovers }
+}
+
+const converging = Job { children: [Job {}], times: 10 }
+const runaway = Job { children: [Job {}], times: none }
+
+fn each_schedule() -> Schedule {
+  each(Schedule {}, Schedule { cores: 1, order: :oldest_first })
+}
+
+// Returns the process that's refused. The test fails if the run needs over 1 MiB.
+fn refused_in(first: Job, schedule: Schedule, limit: Int) -> Text {
+  tasks.isolated(limits: tasks.Limits { memory: 1 << 20 }, () => {
+    _ = run(first, Memory.new(0), schedule, step_limit: limit) catch stopped {
+      if stopped.fault.problem == :out_of_steps(limit) { return "{stopped.fault.process}" }
+    }
+
+    panic("the run should have been out of steps")
+  })
+}
+
+test "a scenario that never converges takes little memory, once those before it have ended" {
+  set_time_limit(120s)
+  (limit, id) = each((400_000, "1.37.132916"), (300_000, "1.37"))
+  first = Job { children: List.filled_by(100, i => if i == 36 { runaway } else { converging }) }
+  expect refused_in(first, each_schedule(), limit) == id
+}
