@@ -1,5 +1,6 @@
 // Processes that start and collect helpers for ever. A limit has to stop them in little memory, and
 // the benchmark has the large ones.
+import random
 import tasks
 import /repeatable { Call, Fault, GaveUp, Memory, Process, Program, Schedule, run }
 
@@ -51,4 +52,36 @@ test "a scenario that never converges takes little memory, once those before it 
   (limit, id) = each((400_000, "1.37.132916"), (300_000, "1.37"))
   first = Job { children: List.filled_by(100, i => if i == 36 { runaway } else { converging }) }
   expect refused_in(first, each_schedule(), limit) == id
+}
+
+// Puts this job among a few others. An earlier one may give up, and then
+// the job is left behind unless the parent recovers. Returns the parent and the job's number.
+fn among_siblings(edit rng: random.Rng, job: Job) -> (Job, Int) {
+  var children = List.filled_by(rng.below(4), _ => Job { ..converging, gives_up: rng.chance(0.3) })
+  number = children.size + 1
+  children.push(job)
+  children.grow_by(rng.below(3), converging)
+  (Job { children, recovers: rng.chance(0.5) }, number)
+}
+
+test "so does a runaway of any shape, anywhere in a family, even if it's left behind" {
+  set_time_limit(120s)
+  seed = each(0..24)
+  var rng = random.new(seed)
+  helper = Job { children: List.filled(rng.below(3), Job {}), gives_up: rng.chance(0.3) }
+  var job = Job { children: List.filled(1 + rng.below(3), helper), times: none, recovers: true }
+  var path = ""
+  for _ in 0..seed % 6 {
+    (parent, number) = among_siblings(edit rng, job)
+    job = parent
+    path = ".{number}{path}"
+  }
+
+  schedules = [
+    Schedule {},
+    Schedule { cores: 1, order: :oldest_first },
+    Schedule { cores: 2, quantum: 3, order: :shuffled(seed) },
+  ]
+  ids = schedules.map(schedule => refused_in(job, schedule, 100_000))
+  expect ids.all(id => id == ids[0]) and "{ids[0]}.".starts_with("1{path}.")
 }
