@@ -34,8 +34,8 @@ None.
     ends. That's the whole run's fault and not a child's, so nobody is asked to recover from it.
 18. Every step of every process counts as one, even if it fails, or its process faults, conflicts or
     is left behind. Waiting, merging and recovering aren't steps.
-19. A parent keeps no change that every uncollected child has seen, and saving that memory never loses
-    a conflict.
+19. A parent keeps no change that every uncollected child has seen. Saving memory never loses a
+    conflict, or changes which process is refused a step.
 20. A run that runs out of steps never hides a fault that had already ended process 1, and gives the
     same second fault, or none, under every schedule.
 

@@ -1,8 +1,10 @@
 // Runs a family of processes in rounds. Steps, comparisons and merges all happen on the cores, and
 // between rounds the scheduler only passes on new children and the reports of those that ended.
 //
-// A run with a limit follows its schedule until it has taken that many steps, in whatever order.
-// Then `settle` goes through them in the order of trail.stet, and takes any that are missing.
+// A run with a limit follows its schedule until it has taken that many steps, in whatever order,
+// and then takes any that are missing from the order of trail.stet. All along, a Cursor goes
+// through that order as far as it can, so the process that it has got to needn't remember who took
+// which step.
 import ./address_space { AddressSpace }
 import ./declarations { Declarations }
 import ./fault { Fault, StepLimit }
@@ -50,14 +52,16 @@ type Entry<P: Program> { parent_key: Int?, runner: Box<Runner<P>> }
 
 // `entries` has each process that hasn't ended, except while it's on a core. The first process
 // stays there after it ends. `ids` has the number of the process that each key was given to.
-// `steps` counts those that have been taken. If there's a limit, `left_behind` has each process
-// that has ended and will never be collected.
+// `steps` counts those that have been taken. If there's a limit, `keys` finds each child that
+// hasn't ended, and `left_behind` has each that has ended and will never be collected.
 type Scheduler<P: Program> {
   entries: Map<Int, Entry<P>>,
   ready: ReadyQueue,
   next_key: Int,
   limit: StepLimit?,
   steps: Size = 0,
+  turns: Size = 0,
+  keys: Map<Place, Int> = Map(),
   left_behind: Map<Place, (Pid, Trail)> = Map(),
   ids: ProofOnly<List<Pid>> = proof_only([]),
 }
@@ -76,6 +80,15 @@ type Core<P: Program> {
   letter: Letter? = none,
   unread: List<Finished> = [],
 }
+
+// How far a run has got in the order in which steps count. Each key in `chain` is waiting for the
+// next, and has its exact allowance beside it. After those come the children in `queue`, which were
+// left behind. `allowed` is what's left for the whole chain and the queue.
+type Cursor { chain: List<(Int, Int)>, queue: Deque<Place> = Deque(), allowed: Int }
+
+// What comes next in that order: a turn for the process with this key, a step that's beyond the
+// limit, or the end of the run.
+type Next = turn(Int) | refused(Pid) | end
 
 // Whether the keys really are this process's and its parent's.
 spec fn Entry.belongs_at(self, key: Int, ids: [Pid]) -> Bool {
@@ -116,13 +129,13 @@ pub fn run<P: Program>(
 
   // A process whose parent has failed still runs to its end. If it were killed, the schedule would
   // decide whether it got as far as a panic.
-  var turns: Size = 0
-  while scheduler.next_round() is some(round) {
-    scheduler.run_round(round)
-    turns += round.size
+  var overrun: Fault? = none
+  if limit is some(steps) {
+    overrun = scheduler.run_within(steps)
+  } else {
+    while not scheduler.ready.is_empty() { scheduler.run_round(scheduler.next_round()) }
   }
 
-  overrun = scheduler.settle()
   first = scheduler.entries.swap_remove(first_key) else panic("the first process is never removed")
   process = first.runner.task.process
   totals = process.ledger.totals
@@ -146,7 +159,13 @@ pub fn run<P: Program>(
     fail Stopped { fault, memory: process.space.memory, totals, output: process.output, steps }
   }
 
-  Outcome { memory: process.space.memory, totals, output: process.output, steps, turns }
+  Outcome {
+    memory: process.space.memory,
+    totals,
+    output: process.output,
+    steps,
+    turns: scheduler.turns,
+  }
 }
 
 fn Scheduler.admit(edit self, parent_key: Int?, take task: Task<P>) {
@@ -158,19 +177,21 @@ fn Scheduler.admit(edit self, parent_key: Int?, take task: Task<P>) {
     some(steps) => if parent_key is none { :exactly(steps) } else { :at_most(steps) }
   }
 
+  if @limit is not none and parent_key is some(parent) {
+    @keys[Place { parent_key: parent, child: task.id.number() }] = @next_key
+  }
+
   @ids = proof_only(@ids + [task.id])
   @entries[@next_key] = Entry { parent_key, runner: Box.of(Runner.new(task, allowance)) }
   @ready.add(@next_key)
   @next_key += 1
 }
 
-// The schedule's next turns, or none if nobody is ready or the limit has been reached.
-fn Scheduler.next_round(edit self) -> List<Turn>? {
-  if @ready.is_empty() { return none }
-  limit = @limit else return @ready.next_round()
-  if @steps >= limit { return none }
-
+// The schedule's next turns, which are shorter if few steps are left.
+fn Scheduler.next_round(edit self) -> List<Turn> {
   var turns = @ready.next_round()
+  @turns += turns.size
+  limit = @limit else return turns
   share = (limit - @steps).ceil_div(turns.size.ceil_div(overbooking))
   for edit turn in turns { turn.steps = min(turn.steps, share) }
   turns
@@ -227,6 +248,9 @@ fn Scheduler.deliver(edit self, take letter: Letter) {
   claim identical(@ids, old @ids)
 
   Letter { parent_key, finished } = take letter
+  if @limit is not none {
+    @keys.swap_remove(Place { parent_key, child: finished.report.id.number() })
+  }
 
   // A parent that has ended has failed, and will collect nobody.
   edit parent = @entries.get(parent_key) else return @keep_trail(parent_key, finished)
@@ -243,65 +267,56 @@ fn Scheduler.keep_trail(edit self, parent_key: Int, take finished: Finished) {
   @left_behind[Place { parent_key, child: report.id.number() }] = (report.id, trail)
 }
 
-// Takes each step within the limit that the schedule hasn't got to. Returns the run's fault if it
-// needs another.
-fn Scheduler.settle(edit self) -> Fault? {
-  limit = try @limit
-  Fault { process: try @find_refused(limit), problem: :out_of_steps(limit) }
-}
-
-fn Scheduler.find_refused(edit self, limit: StepLimit) -> Pid? {
-  var keys = Map<Place, Int>()
-  for key, entry in @entries { entry.add_key(key, edit keys) }
-  if @run_in_order(first_key, limit, edit keys) is some(refused) { return refused }
-
-  first = @entries[first_key].runner.trail
-  var allowed = limit - first.steps, queue = Deque.of(first.left_behind)
-  while queue.pop_front() is some(place) {
-    if keys.swap_remove(place) is some(key)
-        and @run_in_order(key, allowed, edit keys) is some(refused) {
-      return refused
+// Takes each step that's within the limit. Returns the run's fault if it needs another.
+fn Scheduler.run_within(edit self, limit: StepLimit) -> Fault? {
+  var cursor = Cursor { chain: [(first_key, limit)], allowed: limit }
+  loop {
+    match @catch_up(edit cursor) {
+      :turn(_) if @steps < limit => @run_round(@next_round())
+      :turn(key) => {
+        @ready.clear()
+        @run_round([Turn { key, steps: Size.largest() }])
+      }
+      :refused(process) => return Fault { process, problem: :out_of_steps(limit) }
+      :end => return none
     }
-
-    (id, trail) = @left_behind.swap_remove(place) else panic("it has just been run to its end")
-    if trail.steps > allowed { return trail.taker(id, allowed) }
-    allowed -= trail.steps
-    for later in trail.left_behind { queue.push_back(later) }
   }
-
-  none
 }
 
-// Runs one process to its end, and each descendant when it's waited for, unless they need more than
-// `allowed` steps. Then it returns the process that's refused. `keys` finds those that haven't
-// ended.
-fn Scheduler.run_in_order(edit self, top: Int, allowed: Int, edit keys: Map<Place, Int>) -> Pid? {
-  // Each of these keys is waiting for the next, and has its exact allowance beside it.
-  var chain: List<(Int, Int)> = [(top, allowed)]
-  while chain.pop() is some((key, steps)) {
-    edit entry = @entries.get(key) else continue
-    edit runner = entry.runner
-    runner.allowance = :exactly(steps)
-    if runner.refused() is some(refused) { return refused }
-    if runner.task.state is :ended(_) { continue }
+// Moves the cursor past every step that has been taken.
+fn Scheduler.catch_up(edit self, edit cursor: Cursor) -> Next {
+  loop {
+    if cursor.chain.last() is some((key, allowed)) {
+      edit entry = @entries.get(key) else {
+        cursor.chain.pop()
+        continue
+      }
 
-    chain.push((key, steps))
-    if runner.task.state is :collecting(child) and not runner.can_run() {
-      child_key = keys.swap_remove(Place { parent_key: key, child })
-        else panic("a child that hasn't reported hasn't ended")
-      chain.push((child_key, steps - runner.trail.steps))
+      edit runner = entry.runner
+      runner.allowance = :exactly(allowed)
+      if runner.refused() is some(process) { return :refused(process) }
+      if runner.can_run() { return :turn(key) }
+      if runner.task.state is :collecting(child) {
+        cursor.chain.push((@keys[Place { parent_key: key, child }], allowed - runner.trail.steps))
+      } else {
+        cursor.chain.pop()
+        cursor.pass(runner.trail)  // Only the first process has an entry once it has ended.
+      }
     } else {
-      first_new_key = @next_key
-      @run_round([Turn { key, steps: Size.largest() }])
-      @ready.clear()
-      for new_key in first_new_key..@next_key { @entries[new_key].add_key(new_key, edit keys) }
+      place = cursor.queue.first() else return :end
+      if @left_behind.swap_remove(place) is some((id, trail)) {
+        if trail.steps > cursor.allowed { return :refused(trail.taker(id, cursor.allowed)) }
+        cursor.queue.pop_front()
+        cursor.pass(trail)
+      } else {
+        cursor.chain.push((@keys[place], cursor.allowed))
+      }
     }
   }
-
-  none
 }
 
-fn Entry.add_key(self, key: Int, edit keys: Map<Place, Int>) {
-  parent_key = @parent_key else return
-  keys[Place { parent_key, child: @runner.task.id.number() }] = key
+// Counts the steps of a process that has ended, and that nobody collects.
+fn Cursor.pass(edit self, trail: Trail) {
+  @allowed -= trail.steps
+  for place in trail.left_behind { @queue.push_back(place) }
 }
