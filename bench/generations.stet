@@ -1,0 +1,103 @@
+// Times deep families with no limit, and with one that they just fit, which should take about as
+// long.
+import repeatable { Call, Fault, GaveUp, Memory, Process, Program, run }
+import unix
+
+// What a generation does in one step. It can start the next generation, a `helper` that just
+// returns, or a `deserter` that starts a helper and gives up.
+type Act = start_next | start_helper | start_deserter | collect(Int) | give_up
+
+// Every generation does `acts`, but the last, which does `last`. Then it returns.
+data Family { acts: List<Act>, recovers: Bool, last: List<Act> = [] }
+
+type Role = generation(Frozen<Family>, Int) | helper | deserter
+data Member { role: Role, steps: Size = 0 }
+
+const deserter_acts: List<Act> = [:start_helper, :give_up]
+
+Member is Program {
+  fn step(edit self, edit _process: Process) -> Call<Member> {
+    act: Act? = match @role {
+      :generation(family, 0) => family.last.get(@steps)
+      :generation(family, _) => family.acts.get(@steps)
+      :helper => none
+      :deserter => deserter_acts[@steps]
+    }
+
+    @steps += 1
+    match act else return :return_to_parent {
+      :start_next => :start(Member { role: @role.next() })
+      :start_helper => :start(Member { role: :helper })
+      :start_deserter => :start(Member { role: :deserter })
+      :collect(child) => :collect(child)
+      :give_up => fail GaveUp { reason: "as planned" }
+    }
+  }
+
+  fn recover(edit self, _fault: Fault) -> Bool {
+    @role is :generation(family, _) and family.recovers
+  }
+}
+
+fn Role.next(self) -> Role {
+  :generation(family, left) = self else panic("only a generation starts another")
+  :generation(family, left - 1)
+}
+
+// `taken` is in milliseconds of processor time, since other scripts run beside this one.
+data Timing { steps: Int, fault: Fault?, taken: Int }
+
+fn time_used() -> Int {
+  :ok(user, system, _) =
+    unix.Process.resource_usage() else panic("a process can read its own usage")
+  (user + system) / 1000
+}
+
+fn time(family: Family, generations: Int, limit: Int?) -> Timing {
+  start = time_used()
+  first = Member { role: :generation(Frozen.of(family), generations) }
+  outcome = run(first, Memory.new(0), step_limit: limit) catch stopped {
+    return Timing { steps: stopped.steps, fault: stopped.fault, taken: time_used() - start }
+  }
+
+  Timing { steps: outcome.steps, fault: none, taken: time_used() - start }
+}
+
+data WrongAnswer { family: Family }
+data TooSlow { family: Family }
+
+// Returns the run with no limit.
+fn compare(family: Family, generations: Int) -> Timing {
+  free = time(family, generations, none)
+  limited = time(family, generations, free.steps)
+  Console.print("{column(free)}{column(limited)}  {generations} generations of {family.acts}")
+  if limited.steps != free.steps or limited.fault != free.fault { fail WrongAnswer { family } }
+  if limited.taken > 4 * free.taken { fail TooSlow { family } }
+  free
+}
+
+fn column(timing: Timing) -> Text { "{timing.taken} ms".pad_start(9) }
+
+fn main() {
+  Console.print(" no limit  limited")
+  surviving = Family {
+    acts: [:start_deserter, :collect(1), :start_next, :collect(2)],
+    recovers: true,
+  }
+
+  survived = compare(surviving, 200_000)
+  if survived.steps != 1_600_001 or survived.fault is not none {
+    fail WrongAnswer { family: surviving }
+  }
+
+  failing = Family {
+    acts: [:start_next, :start_helper, :collect(1)],
+    recovers: false,
+    last: [:give_up],
+  }
+
+  failed = compare(failing, 200_000)
+  if failed.steps != 800_001 or failed.fault?.process.path().size != 200_001 {
+    fail WrongAnswer { family: failing }
+  }
+}
