@@ -100,4 +100,17 @@ fn main() {
   if failed.steps != 800_001 or failed.fault?.process.path().size != 200_001 {
     fail WrongAnswer { family: failing }
   }
+
+  // Every way for a generation to start the next and one other child, and collect some of them.
+  orders: List<List<Int>> = [[], [1], [2], [1, 2], [2, 1]]
+  for other in [Act.start_helper, :start_deserter] {
+    for starts in [[Act.start_next, other], [other, :start_next]] {
+      for order in orders {
+        _ = compare(
+          Family { acts: starts + order.map(child => Act.collect(child)), recovers: true },
+          100_000,
+        )
+      }
+    }
+  }
 }
