@@ -38,6 +38,8 @@ None.
     conflict, or changes which process is refused a step.
 20. A run that runs out of steps never hides a fault that had already ended process 1, and gives the
     same second fault, or none, under every schedule.
+21. A run that fits in its limit takes about as long as with none, and its children still run side by
+    side.
 
 ## Other rules
 - Rule 1 doesn't cover a panic, which ends the whole program. The schedule decides which of two

@@ -208,9 +208,12 @@ for each band that isn't empty. A start shares all the totals in constant time. 
 at the totals and bands that the child added to or merged, and finds each in logarithmic time. A
 reading lists every band, so it takes longer with more edges.
 
-A run that fits in its limit takes about as long as with none. A runaway that starts and collects
-helpers needs no more memory for a larger limit, at any depth, once every step that counts before its
-own has been taken. Two costs remain, and each can grow with the limit:
+A run that fits in its limit takes about as long as with none, and its children run side by side. A
+deep family that does nothing but start children and leave them behind takes about 1.5 times as long.
+
+A runaway that starts and collects helpers needs no more memory for a larger limit, at any depth, once
+every step that counts before its own has been taken. Two costs remain, and each can grow with the
+limit:
 - A process that runs ahead of that order keeps about 50 bytes for each process that it or its
   descendants collect, until the order gets to it. That's so of a second runaway, after the first. It's
   also so of one that keeps earlier scenarios from running, as it does on one core with the newest

@@ -27,5 +27,15 @@ test "children that were left behind are passed up in order, and add no steps" {
   trail.forget_takers()
   trail.leave_behind(Place { parent_key: 0, child: 2 })
   expect trail.steps == 3
-  expect trail.left_behind == [Place { parent_key: 5, child: 1 }, Place { parent_key: 0, child: 2 }]
+  expect trail.left_behind
+    == Deque.of([Place { parent_key: 5, child: 1 }, Place { parent_key: 0, child: 2 }])
+}
+
+test "appending keeps the order, whichever side is longer" (
+  earlier: List<Place>,
+  later: List<Place>,
+) {
+  var places = Deque.of(earlier)
+  append(edit places, Deque.of(later))
+  expect places.into_list() == earlier + later
 }
