@@ -143,6 +143,10 @@ every rival:
 
     conflict at byte 8008: process 1.1 wrote 166 and process 1.2 wrote 49
 
+A refused child still competes, so a later sibling can be refused too, for a value that was never
+merged. A conflict between cousins is found where their branches meet, so it names those two ancestors
+and a byte, and not the processes or the numbers that were stored.
+
 A process also faults if it uses a bad address, fails with a `BadTotal`, collects a child that it
 doesn't have, returns without collecting one, or fails with `GaveUp { reason }`. A fault ends the
 parent that collects it too, and so on up, until `run` fails with
@@ -160,6 +164,9 @@ is judged by itself, even if it overlaps another, and one that ends up as it was
 
 Other bytes count one at a time, so don't store a number by `store_bytes`. How the inputs were stored
 doesn't matter.
+
+**Some races give a wrong number and no conflict.** Starting from 0, two children that store 1 and 256
+by `store_bytes` leave 257, two that each add 1 leave 1, and if one stores 0 and the other 5, it's 5.
 
 ## A limit on steps
 A process that cycles for ever hangs the run, unless you give it a limit, as in
@@ -186,14 +193,18 @@ use up the limit, that's the run's `fault`, however process 1 ended. If it had e
     process 1.2 was refused a step, as the run had reached its limit of 1000; process 1 had already ended with this fault: process 1.1 gave up: bad data
 
 Children still run side by side. So before a run that doesn't fit stops, it may do several times its
-limit's worth of work, and throw away what doesn't count. A step among those can still panic or hang.
+limit's worth of work, and throw away what doesn't count. A step among those can still panic or hang,
+so the schedule can decide whether you get a `Stopped` or a crash that loses every result.
+
+A child that's refused a step is never collected, so what it printed isn't in the output.
 
 ## Costs
 A snapshot takes constant time. A process copies a page of 4 KiB when it first writes to it, and only
 those pages are compared. A parent keeps each changed page only while a child that hasn't seen it is
 uncollected. So keeping 512 children going at a time takes about as much memory as batches of 512 do,
 but one child that stays uncollected holds on to every change since its start. Changes and output are
-passed up once for each generation.
+passed up once for each generation, so a deep chain in which each prints a line is quadratic: 20 s for
+100,000 generations.
 
 Loads and stores take about as long however far apart a table's rows are. But a page that the process
 only reads is found in a tree, so a load from one takes about twice as long beyond the first 16 MiB,
@@ -242,7 +253,8 @@ bench/main.stet gave these times, on a Xeon. Each is the median of 7 runs.
 Collecting a child looks at each earlier change that it clashes with. So if a parent rewrites a byte
 before each of n starts, every child conflicts with it there, and it recovers each time, the cost is
 quadratic: 5 to 6 s for n = 20,000. It's also quadratic if n children all differ at one byte, since
-each conflict names all the earlier ones: 0.6 s for n = 4,000.
+each conflict names all the earlier ones: 0.6 s for n = 4,000. So if every child stores to one scratch
+address and the parent recovers, 50,000 of them take over 3 minutes.
 
 ## What's proved, and what's tested
 The proofs hold for any Program, but don't rule out a panic or a hang. They're about one process at a
