@@ -226,9 +226,9 @@ A runaway that starts and collects helpers needs no more memory for a larger lim
 every step that counts before its own has been taken. Two costs remain, and each can grow with the
 limit:
 - A process that runs ahead of that order keeps about 50 bytes for each process that it or its
-  descendants collect, until the order gets to it. That's so of a second runaway, after the first. It's
-  also so of one that keeps earlier scenarios from running, as it does on one core with the newest
-  first.
+  descendants collect, until the order gets to it. That's so of a second runaway, after the first.
+  It's also so of one that keeps an earlier scenario, or its own parent, from getting a turn, as it
+  can on one core with the newest first.
 - Each child that's left behind has a record of about 500 bytes until its steps count, which is after
   process 1 has ended. So a runaway that leaves one behind in each iteration still grows.
 
@@ -273,7 +273,8 @@ several calls are in kernel/proved.stet.
 That these add up to the same memory, totals, output and fault for a whole family is only tested, as
 is that every process that can go on gets a turn. Random families are compared with a plain kernel
 that has no pages and no scheduler (tests/), and larger ones are run on real threads (test/). The
-compiler refuses a step that uses a clock, a file or any other port, and test/misuse.sh checks that it does.
+compiler refuses a step that uses a clock, a file or any other port, and test/misuse.sh checks that it
+does.
 
 **What counts as changed.** Proved:
 - When a child returns, a byte counts exactly when it differs from the child's snapshot, or is part of
@@ -299,8 +300,11 @@ It's only tested that the way in which the inputs were stored doesn't matter.
   child's start and its collection. Or it can be the parent, by its writes as they stood at any start
   or collect after this child's start.
 - The `Fault` has the process numbers of the child and of every rival.
+- A parent's record of changes keeps each one while a child that missed it is uncollected. It has none
+  that every uncollected child has seen.
 
-It's only tested that each rival is listed once and in order, and what the message says.
+It's only tested that each rival is listed once and in order, what the message says, and how much
+memory a run takes in all.
 
 **Faults.** Proved:
 - A step that fails ends its process, with that very failure as its fault. A process that ended with
@@ -316,9 +320,11 @@ Working out that number from the run's limit is only tested.
   what's allowed, and at one that would, the process reports that a step was refused.
 
 It's only tested that these add up for a whole family: that a run that fits is unchanged, that one
-that doesn't always stops, which process it names and with what results, and the `steps` in a result.
-Random families are compared with the plain kernel, small ones at every limit, and
-bench/runaways.stet has families that would never end.
+that doesn't always stops, which process it names and with what results, its `earlier_fault`, and the
+`steps` in a result. Random families are compared with the plain kernel, small ones at every limit,
+and bench/runaways.stet has families that would never end. What a limit costs is only tested too: its
+memory in tests/runaways.tests and bench/footprint.stet, its time in bench/generations.stet, and that
+children still run side by side in test/side_by_side.stet.
 
 **Memory.** Proved:
 - Collecting a child that conflicts or faulted leaves every byte of its parent as it was.
@@ -329,8 +335,8 @@ bench/runaways.stet has families that would never end.
   the bits that it was stored as.
 - Two memories are `==` exactly when they have the same size, and the same bytes in every page.
 
-It's only tested that `store_floats` and `load_floats` agree with one float at a time, and that a
-`Process` passes each load and store on to its memory.
+It's only tested that `store_floats` and `load_floats` agree with one float at a time, that a `Process`
+passes each load and store on to its memory, and that a table's width doesn't slow them down.
 
 **Totals.** Proved:
 - A declaration is refused, and changes nothing, exactly when its name is taken or its edges are bad.
