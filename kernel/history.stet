@@ -220,18 +220,11 @@ fn forget_before(edit pages: Map<Size, PageHistory>, changed: [Size], oldest_chi
   }
 
   for done, number in changed {
-    invariant if none_is_empty(old pages) { none_is_empty(pages) }
     invariant every page: Size {
       every newest: Size {
         has_entry(pages, page, newest)
           == (has_entry(old pages, page, newest)
             and (newest >= oldest_child or not changed[..done].has(page)))
-      }
-    }
-
-    invariant every child: Size {
-      every write: Write {
-        child < oldest_child or missed(pages, child, write) == missed(old pages, child, write)
       }
     }
 
@@ -296,19 +289,7 @@ fn PageHistory.forget_before(edit self, oldest_child: Size) {
     }
   }
 
-  spec var forgotten = 0
   while @entries.first() is some(oldest) and oldest.last_child < oldest_child {
-    invariant forgotten >= 0 and @entries.size + forgotten == (old self).entries.size
-    invariant every i in 0..@entries.size {
-      identical(@entries[i], (old self).entries[i + forgotten])
-    }
-
-    invariant every child: Size {
-      every write: Write {
-        child < oldest_child or @missed(child, write) == (old self).missed(child, write)
-      }
-    }
-
     invariant every newest: Size {
       if newest >= oldest_child { @has_entry(newest) == (old self).has_entry(newest) }
     }
@@ -316,7 +297,6 @@ fn PageHistory.forget_before(edit self, oldest_child: Size) {
     spec earlier = @entries
     @entries.pop_front()
     prove every i in 1..earlier.size { identical(earlier[i], @entries[i - 1]) }
-    spec forgotten += 1
   }
 }
 

@@ -167,9 +167,10 @@ internal simd fn Numbers.with_any_of(self, bytes: Surroundings) -> Numbers {
   @add_to(edit kept)
   spec all = kept
   for row in 0..kept.size {
+    // The rows that are still to do are as they were.
     invariant every later in row..kept.size { kept[later] == all[later] }
 
-    // The rows that are done have lost just the unwanted starts, and the rest are as they were.
+    // The rows that are done have lost just the unwanted starts.
     invariant every done in 0..row {
       kept[done] == all[done] & starts_over(bytes[done], bytes[done + 1])
     }

@@ -90,7 +90,7 @@ internal fn collect_two(
   }
 
   proof counts_whole(first_space)
-  proof counts_whole(second_space)
+  proof counts_whole(second_space)  // Both children's numbers count whole.
   spec returned = first_space
   _ = parent.collect(first, first_space.into_changes())
   for act in meanwhile {
