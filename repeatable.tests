@@ -1,19 +1,7 @@
 import ./kernel/script { Op, Script }
-
-fn each_schedule() -> Schedule {
-  Schedule {
-    cores: each(1, 3),
-    quantum: each(1, 100),
-    order: each(:newest_first, :oldest_first, :shuffled(7)),
-  }
-}
+import ./tests/helpers { each_schedule, rate_total, stop_of }
 
 fn run_ops(ops: [Op]) -> Outcome { run(Script.new(ops), Memory.new(4), each_schedule()) }
-
-fn stop_of(ops: [Op]) -> Stopped {
-  _ = run_ops(ops) catch stopped { return stopped }
-  panic("the run should have failed")
-}
 
 test "a child sees its snapshot, and the parent sees the child's work only by collecting it" {
   outcome = run_ops([
@@ -40,24 +28,24 @@ test "numbers follow the order of starting, and output the order of collecting" 
 }
 
 test "a conflict stops the run, names both children and leaves the memory as it was" {
-  stopped = stop_of([
+  stopped = stop_of(() => run_ops([
     :start([:store(2, 1)]),
     :start([:store(0, 9), :store(2, 2), :print(2)]),
     :collect(1),
     :collect(2),
-  ])
+  ]))
   expect "{stopped}" == "conflict at byte 2: process 1.1 wrote 1 and process 1.2 wrote 2"
   expect stopped.memory.load_bytes(0, 4) == [0, 0, 1, 0]
   expect stopped.output == "1.2 sees 2\n"
 }
 
 test "cousins conflict through the children that collected them" {
-  stopped = stop_of([
+  stopped = stop_of(() => run_ops([
     :start([:start([:store(0, 1)]), :collect(1)]),
     :start([:start([:store(0, 2)]), :collect(1)]),
     :collect(2),
     :collect(1),
-  ])
+  ]))
 
   expect "{stopped}" == "conflict at byte 0: process 1.2 wrote 2 and process 1.1 wrote 1"
 }
@@ -78,10 +66,10 @@ test "a parent can recover from a conflict, and run the child again" {
 }
 
 test "a grandchild's fault reaches the caller, and none of its branch's writes do" {
-  stopped = stop_of([
+  stopped = stop_of(() => run_ops([
     :start([:store(0, 1), :start([:store(1, 1), :store(4, 1)]), :start([]), :collect(1)]),
     :collect(1),
-  ])
+  ]))
   expect "{stopped}" == "in process 1.1.1, an access of 1 byte at 4 is outside the memory"
   expect stopped.memory == Memory.new(4)
 }
@@ -105,7 +93,8 @@ test "the parent's writes count as they stand when it collects a child that faul
 }
 
 test "a child can be collected only once" {
-  expect stop_of([:start([]), :collect(1), :collect(1)]).fault.problem == :no_such_child(1)
+  stopped = stop_of(() => run_ops([:start([]), :collect(1), :collect(1)]))
+  expect stopped.fault.problem == :no_such_child(1)
 }
 
 test "a smaller quantum preempts more often" {
@@ -170,9 +159,7 @@ Adder is Program {
 }
 
 test "a child's values reach the run's totals, and a step can catch a refused one" {
-  var declared = Declarations.new()
-  declared.add("rate", [3.0])
-  outcome = run(Adder {}, Memory.new(0), each_schedule(), declared)
+  outcome = run(Adder {}, Memory.new(0), each_schedule(), rate_total([3.0]))
   expect outcome.output.lines() == [`the total "rate" can't take a NaN or an infinity`, "5"]
   expect outcome.totals.read("rates") fails :undeclared("rates")
   expect outcome.totals.read("rate") == Reading {
@@ -195,5 +182,5 @@ test "every step counts, even one that fails, or whose process conflicts or is l
 
   ops: List<Op> = [:start(child), :store(0, 2), :collect(1)]
   expect run_ops([Op.survive] + ops).steps == 5 + steps
-  if not child.is_empty() { expect stop_of(ops).steps == 3 + steps }
+  if not child.is_empty() { expect stop_of(() => run_ops(ops)).steps == 3 + steps }
 }

@@ -104,7 +104,7 @@ fn check(accesses: [Access]) {
 
 test "a child's loads and stores are a Memory's" (accesses: List<Access>) { check(accesses) }
 
-test "so are those that cover several pages, or run off the end" {
+test "a child's loads and stores are a Memory's, even across several pages or off the end" {
   spot = Spot { page: each(0..=3), offset: each(-1, 0, 4) }
   check([Access { kind: each(Kind.all), spot, value: -0x0102_0304_0506_0708, count: 1100 }])
 }

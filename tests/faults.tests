@@ -1,10 +1,7 @@
 // Every kind of fault in a child, from where it happens to what its parent does about it.
 import /kernel/script { Op, Script }
 import /repeatable { BadAddress, Call, GaveUp, Memory, Problem, Process, Program, Schedule, run }
-
-fn each_schedule() -> Schedule {
-  Schedule { cores: each(1, 3), quantum: each(1, 100), order: each(:newest_first, :oldest_first) }
-}
+import ./helpers { each_schedule, stop_of }
 
 test "a parent is asked about a child's bad address, and goes on without its writes" {
   ops: List<Op> = [:survive, :start([:store(0, 7), :store(16, 1)]), :collect(1), :store(1, 9)]
@@ -46,12 +43,8 @@ test "a parent that recovers is given every kind of fault, and none of the child
 test "a parent that doesn't recover ends with every kind of fault, and none of the child's writes" {
   (child, message) = each_faulty_child()
   ops: List<Op> = [:start(child), :collect(1), :store(1, 9)]
-  _ = run(Script.new(ops), Memory.new(16), each_schedule()) catch stopped {
-    expect "{stopped}" == message and stopped.memory == Memory.new(16)
-    return
-  }
-
-  panic("the run should have failed")
+  stopped = stop_of(() => run(Script.new(ops), Memory.new(16), each_schedule()))
+  expect "{stopped}" == message and stopped.memory == Memory.new(16)
 }
 
 type Failure = bad_address(BadAddress) | gave_up(Text)
@@ -80,12 +73,9 @@ Failing is Program {
 }
 
 fn problem_from(failure: Failure, schedule: Schedule) -> Problem {
-  _ = run(Failing.starting(failure), Memory.new(8192), schedule) catch stopped {
-    expect "{stopped.fault.process}" == "1.1" and stopped.memory == Memory.new(8192)
-    return stopped.fault.problem
-  }
-
-  panic("the run should have failed")
+  stopped = stop_of(() => run(Failing.starting(failure), Memory.new(8192), schedule))
+  expect "{stopped.fault.process}" == "1.1" and stopped.memory == Memory.new(8192)
+  stopped.fault.problem
 }
 
 test "a child that gives up with an empty reason has faulted, and isn't merged" {

@@ -1,12 +1,9 @@
 // An Int or a float competes as a whole.
 import /kernel/script { Op, Script }
-import /repeatable { Memory, Schedule, run }
+import /repeatable { Memory, run }
+import ./helpers { each_schedule, fan }
 
 const memory_size = 8192
-
-fn each_schedule() -> Schedule {
-  Schedule { cores: each(1, 3), quantum: each(1, 100), order: each(:newest_first, :oldest_first) }
-}
 
 // Returns the final memory, and the fault's message if there's one.
 fn ending_of(ops: [Op], take inputs: Memory = Memory.new(memory_size)) -> (Memory, Text?) {
@@ -17,9 +14,7 @@ fn ending_of(ops: [Op], take inputs: Memory = Memory.new(memory_size)) -> (Memor
   (outcome.memory, none)
 }
 
-fn two_children(first: [Op], second: [Op]) -> List<Op> {
-  [:start(first), :start(second), :collect(1), :collect(2)]
-}
+fn two_children(first: [Op], second: [Op]) -> List<Op> { fan([first, second]) }
 
 fn merged(first: [Op], second: [Op]) -> Memory {
   (memory, fault) = ending_of(two_children(first, second))
@@ -35,7 +30,7 @@ test "two Ints conflict, even if they change different bytes, and whoever in a f
   expect memory.load_int(0) == 1
 }
 
-test "so do two floats, however they were stored" {
+test "two floats conflict, however they were stored" {
   var inputs = Memory.new(memory_size)
   inputs.store_float(0, 2.0)
   (memory, fault) =
@@ -44,14 +39,14 @@ test "so do two floats, however they were stored" {
   expect memory.load_float(0) == 2.5
 }
 
-test "so do two that change different pages" {
+test "two Ints across a page's edge conflict, even if they change different pages" {
   (memory, fault) =
     ending_of(two_children([:store_int(4092, 1)], [:store_int(4092, 4_294_967_296)]))
   expect fault == "conflict at byte 4092: process 1.1 wrote 1 and process 1.2 wrote 0"
   expect memory.load_int(4092) == 1
 }
 
-test "so do a parent's and its child's" {
+test "a parent's Int conflicts with its child's, even if they change different bytes" {
   (memory, fault) = ending_of([:start([:store_int(0, 256)]), :store_int(0, 1), :collect(1)])
   expect fault == "conflict at byte 0: process 1 wrote 1 and process 1.1 wrote 0"
   expect memory.load_int(0) == 1

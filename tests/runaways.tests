@@ -3,6 +3,7 @@
 import random
 import tasks
 import /repeatable { Call, Fault, GaveUp, Memory, Process, Program, Schedule, run }
+import ./helpers { stop_of }
 
 // Starts these children and collects them in order, so many times over, and then ends.
 data Job {
@@ -32,26 +33,27 @@ Job is Program {
 const converging = Job { children: [Job {}], times: 10 }
 const runaway = Job { children: [Job {}], times: none }
 
-fn each_schedule() -> Schedule {
+// These stand in for the usual twelve. Under some of those, a runaway keeps the processes before it
+// from getting a turn, and then its memory does grow with the limit, as README.md warns.
+fn each_fair_schedule() -> Schedule {
   each(Schedule {}, Schedule { cores: 1, order: :oldest_first })
 }
 
 // Returns the process that's refused. The test fails if the run needs over 1 MiB.
 fn refused_in(first: Job, schedule: Schedule, limit: Int) -> Text {
-  tasks.isolated(limits: tasks.Limits { memory: 1 << 20 }, () => {
-    _ = run(first, Memory.new(0), schedule, step_limit: limit) catch stopped {
-      if stopped.fault.problem == :out_of_steps(limit) { return "{stopped.fault.process}" }
-    }
-
-    panic("the run should have been out of steps")
+  stopped = tasks.isolated(limits: tasks.Limits { memory: 1 << 20 }, () => {
+    stop_of(() => run(first, Memory.new(0), schedule, step_limit: limit))
   })
+
+  expect stopped.fault.problem == :out_of_steps(limit)
+  "{stopped.fault.process}"
 }
 
 test "a scenario that never converges takes little memory, once those before it have ended" {
   set_time_limit(120s)
   (limit, id) = each((400_000, "1.37.132916"), (300_000, "1.37"))
   first = Job { children: List.filled_by(100, i => if i == 36 { runaway } else { converging }) }
-  expect refused_in(first, each_schedule(), limit) == id
+  expect refused_in(first, each_fair_schedule(), limit) == id
 }
 
 // Puts this job among a few others. An earlier one may give up, and then
@@ -64,7 +66,7 @@ fn among_siblings(edit rng: random.Rng, job: Job) -> (Job, Int) {
   (Job { children, recovers: rng.chance(0.5) }, number)
 }
 
-test "so does a runaway of any shape, anywhere in a family, even if it's left behind" {
+test "a runaway of any shape takes little memory, anywhere in a family, even if it's left behind" {
   set_time_limit(120s)
   seed = each(0..24)
   var rng = random.new(seed)

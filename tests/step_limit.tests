@@ -1,26 +1,12 @@
 // Runs that have a limit on their steps. The benchmark has the large ones.
 import /kernel/script { Op, Script }
 import /repeatable {
-  Call, Declarations, Fault, GaveUp, Memory, Outcome, Process, Program, Schedule, Stopped, run,
+  Call, Fault, GaveUp, Memory, Outcome, Process, Program, Schedule, Stopped, run,
 }
-
-fn each_schedule() -> Schedule {
-  Schedule {
-    cores: each(1, 3),
-    quantum: each(1, 100),
-    order: each(:newest_first, :oldest_first, :shuffled(7)),
-  }
-}
+import ./helpers { each_schedule, rate_total, stop_of }
 
 fn run_within<P: Program>(take first: P, limit: Int?, schedule: Schedule) -> Outcome {
-  var declared = Declarations.new()
-  declared.add("rate") catch _ { panic("the name is free") }
-  run(first, Memory.new(8), schedule, declared, limit)
-}
-
-fn stop_of(attempt: fn() -> Outcome fails Stopped) -> Stopped {
-  _ = attempt() catch stopped { return stopped }
-  panic("the run should have failed")
+  run(first, Memory.new(8), schedule, rate_total(), limit)
 }
 
 fn expect_refused(stopped: Stopped, id: Str, limit: Int) {

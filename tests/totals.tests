@@ -1,36 +1,16 @@
 // What a caller sees of totals, case by case, under every kind of schedule.
 import /kernel/script { Op, Script }
-import /repeatable { Declarations, Memory, Outcome, Reading, Schedule, Stopped, Tagged, run }
-
-fn each_schedule() -> Schedule {
-  Schedule {
-    cores: each(1, 3),
-    quantum: each(1, 100),
-    order: each(:newest_first, :oldest_first, :shuffled(7)),
-  }
-}
+import /repeatable { Declarations, Memory, Outcome, Reading, Schedule, Tagged, run }
+import ./helpers { each_schedule, fan, rate_total, stop_of }
 
 // Runs with one total, "rate".
 fn run_ops(ops: [Op], schedule: Schedule, edges: [F64] = []) -> Outcome {
-  var declared = Declarations.new()
-  declared.add("rate", edges)
-  run(Script.new(ops), Memory.new(8), schedule, declared)
-}
-
-fn stop_of(ops: [Op]) -> Stopped {
-  _ = run_ops(ops, each_schedule()) catch Stopped(stopped) { return stopped }
-  panic("the run should have failed")
+  run(Script.new(ops), Memory.new(8), schedule, rate_total(edges))
 }
 
 fn add(value: F64, tag: Int = 0) -> Op { :add_to_total("rate", value, tag) }
 
 fn look() -> Op { :print_total("rate") }
-
-// Starts these children, and then collects them.
-fn fan(children: [List<Op>], is_backwards: Bool = false) -> List<Op> {
-  collects = List.filled_by(children.size, i => Op.collect(i + 1))
-  children.map(child => Op.start(child)) + if is_backwards { collects.reversed() } else { collects }
-}
 
 fn figures(reading: Reading) -> (Size, F64, F64?) { (reading.count, reading.sum, reading.mean) }
 
@@ -98,7 +78,7 @@ test "a child that conflicts or faulted brings in nothing, even from its own chi
 }
 
 test "a run that stops at a conflict gives the totals as they were before it" {
-  stopped = stop_of(troubled_family())
+  stopped = stop_of(() => run_ops(troubled_family(), each_schedule()))
   expect "{stopped}" == "conflict at byte 0: process 1.1 wrote 1 and process 1.2 wrote 2"
   expect figures(stopped.totals.read("rate")) == (1, 1.0, 1.0)
 }
@@ -144,7 +124,7 @@ fn empty() -> Reading {
 
 test "a bad value or name is a fault that names the process and the total" {
   (misuse, message) = each_misuse()
-  stopped = stop_of(fan([[add(1.0), misuse]]))
+  stopped = stop_of(() => run_ops(fan([[add(1.0), misuse]]), each_schedule()))
   expect "{stopped}" == "in process 1.1, {message}" and stopped.totals.read("rate") == empty()
 }
 
@@ -156,7 +136,7 @@ test "a parent can recover from a child's bad value or name" {
 
 test "process 1's own fault leaves what it had added" {
   (misuse, message) = each_misuse()
-  stopped = stop_of([add(1.0), misuse, add(2.0)])
+  stopped = stop_of(() => run_ops([add(1.0), misuse, add(2.0)], each_schedule()))
   expect "{stopped}" == "in process 1, {message}"
   expect figures(stopped.totals.read("rate")) == (1, 1.0, 1.0)
 }

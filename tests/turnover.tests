@@ -1,6 +1,7 @@
 // Parents that keep a fixed number of children going. The benchmark has the large ones.
 import tasks
-import /repeatable { Call, Memory, Outcome, Process, Program, Schedule, run }
+import /repeatable { Call, Memory, Outcome, Process, Program, run }
+import ./helpers { stop_of }
 
 // The parent starts `width` children, and then another each time it collects the oldest. Each
 // stores its number in its own slot. Child 5,000 also stores 7 in the slot of the `victim`.
@@ -51,13 +52,9 @@ test "keeping 64 children going takes little memory, however many there are in a
 
 test "a child conflicts with the oldest that was uncollected when it started" {
   set_time_limit(120s)
-  _ = run_turnover(Parent { width: 512, count: 10_000, victim: 4489 }) catch stopped {
-    expect "{stopped}"
-      == "conflict at byte 35904: process 1.4489 wrote 137 and process 1.5000 wrote 7"
-    return
-  }
-
-  panic("the run should have failed")
+  stopped = stop_of(() => run_turnover(Parent { width: 512, count: 10_000, victim: 4489 }))
+  expect "{stopped}"
+    == "conflict at byte 35904: process 1.4489 wrote 137 and process 1.5000 wrote 7"
 }
 
 test "a child may overwrite the last that was collected before it started" {
