@@ -1,7 +1,7 @@
 // Runs random families of processes under many schedules, and compares each run with the plain one.
 import random
 import /kernel/script { Op, Script, spelled }
-import /repeatable { Declarations, Memory, Schedule, Totals, run }
+import /repeatable { Declarations, Memory, Outcome, Schedule, Stopped, Totals, run }
 import ./plain { Cells, Ending, Inherited }
 
 const memory_size = 1 << 25
@@ -9,33 +9,48 @@ const memory_size = 1 << 25
 // Some share a line, some only a page, and some not even a page table.
 const addresses = [0, 1, 63, 64, 4095, 4096, 4100, 300_000, (1 << 25) - 1]
 
+// One process's operations so far, and the children that those leave uncollected.
+type Plan { ops: List<Op> = [], started: Int = 0, uncollected: List<Int> = [] }
+
+fn Plan.add(edit self, take op: Op) { @ops.push(op) }
+
+fn Plan.start(edit self, take child: List<Op>) {
+  @add(:start(child))
+  @started += 1
+  @uncollected.push(@started)
+}
+
+fn Plan.can_collect(self) -> Bool { not @uncollected.is_empty() }
+
+// Collects the child at this position among the uncollected ones.
+fn Plan.collect_at(edit self, at: Int) { @add(:collect(@uncollected.remove(at))) }
+
+fn Plan.collect_any(edit self, edit rng: random.Rng) { @collect_at(rng.below(@uncollected.size)) }
+
+fn Plan.collect_all(edit self) {
+  while @can_collect() { @collect_at(0) }
+}
+
 fn random_ops(edit rng: random.Rng, depth: Int) -> List<Op> {
-  var ops = List<Op>(), uncollected = List<Int>(), started = 0
-  if rng.chance(0.8) { ops.push(:survive) }
+  var plan = Plan {}
+  if rng.chance(0.8) { plan.add(:survive) }
   for _ in 0..rng.below(3 + 7 * depth) {
     address = addresses[rng.below(addresses.size)]
     match rng.below(100) {
-      0..=24 => ops.push(:store(address, u8(rng.below(3))))
-      25..=34 => ops.push(:add(address, addresses[rng.below(addresses.size)]))
-      35..=44 => ops.push(:print(address))
-      45..=64 if not uncollected.is_empty() =>
-        ops.push(:collect(uncollected.remove(rng.below(uncollected.size))))
-      65 => ops.push(if rng.chance(0.5) { :give_up } else { :collect(rng.below(4)) })
-      _ if depth > 0 => {
-        ops.push(:start(random_ops(edit rng, rng.below(depth))))
-        started += 1
-        uncollected.push(started)
-      }
-      else => ops.push(:store(address, u8(rng.below(3))))
+      0..=24 => plan.add(:store(address, u8(rng.below(3))))
+      25..=34 => plan.add(:add(address, addresses[rng.below(addresses.size)]))
+      35..=44 => plan.add(:print(address))
+      45..=64 if plan.can_collect() => plan.collect_any(edit rng)
+      65 => plan.add(if rng.chance(0.5) { :give_up } else { :collect(rng.below(4)) })
+      _ if depth > 0 => plan.start(random_ops(edit rng, rng.below(depth)))
+      else => plan.add(:store(address, u8(rng.below(3))))
     }
   }
 
-  rng.shuffle(edit uncollected)
-  for child in uncollected {
-    if rng.chance(0.99) { ops.push(:collect(child)) }
-  }
-
-  ops
+  rng.shuffle(edit plan.uncollected)
+  plan.uncollected.retain(_ => rng.chance(0.99))  // Now and then it forgets a child.
+  plan.collect_all()
+  plan.ops
 }
 
 fn memory_of(cells: Cells) -> Memory {
@@ -44,21 +59,31 @@ fn memory_of(cells: Cells) -> Memory {
   memory
 }
 
+// What a run gave, whether it succeeded or stopped. `message` is the text of a Stopped.
+data Results { memory: Memory, totals: Totals, output: Text, steps: Int, message: Text? }
+
 fn run_kernel(
   ops: [Op],
   inputs: Cells,
   schedule: Schedule,
-  totals: Inherited,
+  declared: Inherited,
   limit: Int?,
-) -> (Memory, Totals, Text, Text?, Int) {
-  var declared = Declarations.new()
-  for name, edges in totals.edges { declared.add(name, edges) }
-  memory = memory_of(inputs)
-  outcome = run(Script.new(ops), memory, schedule, declared, limit) catch stopped {
-    return (stopped.memory, stopped.totals, stopped.output, "{stopped}", stopped.steps)
+) -> Results {
+  var declarations = Declarations.new()
+  for name, edges in declared.edges { declarations.add(name, edges) }
+  outcome = run(
+    Script.new(ops),
+    memory_of(inputs),
+    schedule,
+    declarations,
+    limit,
+  ) catch Stopped(stopped) {
+    Stopped { memory, totals, output, steps, .. } = stopped
+    return Results { memory, totals, output, steps, message: "{stopped}" }
   }
 
-  (outcome.memory, outcome.totals, outcome.output, none, outcome.steps)
+  Outcome { memory, totals, output, steps, .. } = outcome
+  Results { memory, totals, output, steps, message: none }
 }
 
 fn random_family(seed: Int) -> List<Op> {
@@ -69,36 +94,36 @@ fn random_family(seed: Int) -> List<Op> {
 // One parent with many children at once, which mostly agree on one page. So its history is long,
 // and a rival has to be found among the runs that sum it up.
 fn random_crowd(seed: Int) -> List<Op> {
-  var rng = random.new(seed), ops: List<Op> = [:survive], uncollected = List<Int>()
+  var rng = random.new(seed), plan = Plan { ops: [:survive] }
   for child in 1..=150 {
     value = u8(if rng.chance(0.05) { rng.below(4) } else { 1 })
-    ops.push(:start([:store(64 * rng.below(3), value), :store(1000 + child, 1)]))
-    uncollected.push(child)
-    if rng.chance(0.1) { ops.push(:store(64 * rng.below(3), u8(rng.below(2)))) }
-    while uncollected.size > 40 and rng.chance(0.5) {
-      ops.push(:collect(uncollected.remove(rng.below(1 + rng.below(uncollected.size)))))
+    plan.start([:store(64 * rng.below(3), value), :store(1000 + child, 1)])
+    if rng.chance(0.1) { plan.add(:store(64 * rng.below(3), u8(rng.below(2)))) }
+    while plan.uncollected.size > 40 and rng.chance(0.5) {
+      plan.collect_at(rng.below(1 + rng.below(plan.uncollected.size)))
     }
   }
 
-  rng.shuffle(edit uncollected)
-  ops + uncollected.map(child => Op.collect(child))
+  rng.shuffle(edit plan.uncollected)
+  plan.collect_all()
+  plan.ops
 }
 
 // Returns how the family ended.
 fn compare_with_plain(
   ops: [Op],
   schedules: [Schedule],
-  empty: Inherited = Inherited {},
+  declared: Inherited = Inherited {},
   limit: Int? = none,
 ) -> Ending {
   inputs = Map.of_pairs([(1, u8(1)), (4096, u8(2))])
-  expected = plain.run(ops, inputs, empty, limit)
-  readings = empty.edges.map((name, _) => empty.read(expected.added, name))
+  expected = plain.run(ops, inputs, declared, limit)
+  readings = declared.edges.map((name, _) => declared.read(expected.added, name))
   for schedule in schedules {
-    (memory, totals, output, message, steps) = run_kernel(ops, inputs, schedule, empty, limit)
-    expect output == expected.output and message == expected.message() and steps == expected.steps
-    expect memory == memory_of(expected.cells)
-    expect empty.edges.map((name, _) => spelled(totals.read(name))) == readings
+    actual = run_kernel(ops, inputs, schedule, declared, limit)
+    expect actual.output == expected.output and actual.message == expected.message()
+    expect actual.steps == expected.steps and actual.memory == memory_of(expected.cells)
+    expect declared.edges.map((name, _) => spelled(actual.totals.read(name))) == readings
   }
 
   expected
@@ -135,22 +160,20 @@ test "a crowd of children ends as the plain kernel's does" {
 // A short life on two bytes with three values, in which children often fault. So what a parent
 // writes is often undone, or matches a child's, with any kind of call in between.
 fn random_squabble(edit rng: random.Rng, depth: Int) -> List<Op> {
-  var ops: List<Op> = [:survive], uncollected = List<Int>(), started = 0
+  var plan = Plan { ops: [:survive] }
   for _ in 0..(if depth == 0 { 1 } else { 8 * depth }) {
     if depth > 0 and rng.chance(0.3) {
-      ops.push(:start(random_squabble(edit rng, rng.below(depth))))
-      started += 1
-      uncollected.push(started)
-    } else if not uncollected.is_empty() and rng.chance(0.3) {
-      ops.push(:collect(uncollected.remove(rng.below(uncollected.size))))
+      plan.start(random_squabble(edit rng, rng.below(depth)))
+    } else if plan.can_collect() and rng.chance(0.3) {
+      plan.collect_any(edit rng)
     } else {
-      ops.push(:store(4095 + rng.below(2), u8(rng.below(3))))
+      plan.add(:store(4095 + rng.below(2), u8(rng.below(3))))
     }
   }
 
-  for child in uncollected { ops.push(:collect(child)) }
-  if rng.chance(0.3) { ops.push(:give_up) }
-  ops
+  plan.collect_all()
+  if rng.chance(0.3) { plan.add(:give_up) }
+  plan.ops
 }
 
 test "families that squabble over two bytes end as the plain kernel's do" {
@@ -175,22 +198,20 @@ fn random_store(edit rng: random.Rng, edge: Int) -> Op {
 
 // A family whose numbers and bytes overlap in every way, around one address.
 fn random_overlaps(edit rng: random.Rng, edge: Int, depth: Int) -> List<Op> {
-  var ops: List<Op> = [:survive], uncollected = List<Int>(), started = 0
+  var plan = Plan { ops: [:survive] }
   for _ in 0..(if depth == 0 { 1 + rng.below(2) } else { 2 + rng.below(4 * depth) }) {
     if depth > 0 and rng.chance(0.45) {
-      ops.push(:start(random_overlaps(edit rng, edge, rng.below(depth))))
-      started += 1
-      uncollected.push(started)
-    } else if not uncollected.is_empty() and rng.chance(0.4) {
-      ops.push(:collect(uncollected.remove(rng.below(uncollected.size))))
+      plan.start(random_overlaps(edit rng, edge, rng.below(depth)))
+    } else if plan.can_collect() and rng.chance(0.4) {
+      plan.collect_any(edit rng)
     } else {
-      ops.push(random_store(edit rng, edge))
+      plan.add(random_store(edit rng, edge))
     }
   }
 
-  for child in uncollected { ops.push(:collect(child)) }
-  if rng.chance(0.05) { ops.push(:give_up) }
-  ops
+  plan.collect_all()
+  if rng.chance(0.05) { plan.add(:give_up) }
+  plan.ops
 }
 
 test "families whose numbers overlap end as the plain kernel's do" {
