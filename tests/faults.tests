@@ -1,7 +1,7 @@
 // Every kind of fault in a child, from where it happens to what its parent does about it.
 import /kernel/script { Op, Script }
 import /repeatable { BadAddress, Call, GaveUp, Memory, Problem, Process, Program, Schedule, run }
-import ./helpers { each_schedule, stop_of }
+import ./helpers { each_schedule, rate_total, stop_of }
 
 test "a parent is asked about a child's bad address, and goes on without its writes" {
   ops: List<Op> = [:survive, :start([:store(0, 7), :store(16, 1)]), :collect(1), :store(1, 9)]
@@ -89,4 +89,25 @@ test "whatever a step fails with is its fault, and none of its writes are merged
 ) {
   expect problem_from(:gave_up(reason), schedule) == :gave_up(reason)
   expect problem_from(:bad_address(access), schedule) == :bad_address(access)
+}
+
+// Does a little of everything in its first step, and then stores past the end of 8 bytes.
+type Overreaching {}
+
+Overreaching is Program {
+  fn step(edit self, edit process: Process) -> Call<Overreaching> {
+    process.store_int(0, 7)
+    process.print("before")
+    process.add_to_total("rate", 2.5)
+    process.store_int(1, -1)
+    :return_to_parent
+  }
+}
+
+test "process 1's fault keeps what it stored, printed and added earlier in the same step" {
+  stopped = stop_of(() => run(Overreaching {}, Memory.new(8), each_schedule(), rate_total()))
+  expect "{stopped}" == "in process 1, an access of 8 bytes at 1 is outside the memory"
+  expect stopped.steps == 1 and stopped.memory.load_int(0) == 7 and stopped.output == "before\n"
+  rate = stopped.totals.read("rate")
+  expect rate.count == 1 and rate.sum == 2.5
 }

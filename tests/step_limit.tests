@@ -199,3 +199,36 @@ test "there's no second fault if process 1 recovered from it" {
   expect_refused(stopped, "1.1.1", 1000)
   expect stopped.earlier_fault is none and "{stopped}" == "{stopped.fault}"
 }
+
+// The parent starts two `rival`s and a `printer`, and collects the rivals. Each of those stores its
+// own number at 0, and returns in its next step. The printer prints a line, and then cycles.
+type Quarrel = parent(Int) | rival | returning | printer | cycle
+
+Quarrel is Program {
+  fn step(edit self, edit process: Process) -> Call<Quarrel> {
+    if self is :rival { process.store_int(0, process.id.number()) }
+    if self is :printer { process.print("still going") }
+    (next, call): (Quarrel, Call<Quarrel>) = match self {
+      :parent(calls) if calls < 2 => (:parent(calls + 1), :start(:rival))
+      :parent(2) => (:parent(3), :start(:printer))
+      :parent(3) => (:parent(4), :collect(1))
+      :parent(_) => (:returning, :collect(2))
+      :rival => (:returning, :keep_running)
+      :returning => (:returning, :return_to_parent)
+      :printer | :cycle => (:cycle, :keep_running)
+    }
+
+    self = next
+    call
+  }
+}
+
+test "a conflict is the earlier fault only if the limit lets both children return" {
+  conflict: Text = "conflict at byte 0: process 1.1 wrote 1 and process 1.2 wrote 2"
+  (limit, id, earlier): (Int, Str, Text?) =
+    each((8, "1.2", none), (9, "1.3", conflict), (1000, "1.3", conflict))
+  stopped = stop_of(() => run_within(Quarrel.parent(0), limit, each_schedule()))
+  expect_refused(stopped, id, limit)
+  expect stopped.earlier_fault.map(fault => "{fault}") == earlier
+  expect stopped.output == "" and stopped.memory.load_int(0) == 1
+}

@@ -148,3 +148,28 @@ test "a repeated name or bad edges are refused before anything runs" {
   declared.add("rate")
   expect declared.add("rate") fails :repeated_name("rate")
 }
+
+test "a name may be empty and is matched byte for byte, and a tag may be any Int" {
+  names: List<Text> = ["", "\u{e9}", "e\u{301}"]
+  var declared = Declarations.new()
+  for name in names { declared.add(name) }
+  script = Script.new([
+    :add_to_total("", 1.0, Int.max_value()),
+    :add_to_total("", 1.0, Int.min_value()),
+    :add_to_total("\u{e9}", 4.0, 0),
+  ])
+
+  totals = run(script, Memory.new(0), each_schedule(), declared).totals
+  expect names.map(name => totals.read(name).count) == [2, 1, 0]
+  unnamed = totals.read("")
+  expect unnamed.lowest?.tag == Int.min_value() and unnamed.highest?.tag == Int.min_value()
+}
+
+test "a run on another's memory inherits none of its numbers or totals, and leaves it as it was" {
+  schedule = each_schedule()
+  first = run_ops([:store_int(0, 1), add(2.5)], schedule)
+  script = Script.new(fan([[:store(0, 2)], [:store(1, 1)]]))
+  second = run(script, first.memory, schedule, rate_total())
+  expect second.memory.load_int(0) == 258 and second.totals.read("rate").count == 0
+  expect first.memory.load_int(0) == 1
+}
