@@ -1,6 +1,6 @@
 // Times working down the columns of tables, which should take as long however wide they are.
 import repeatable { Call, Memory, Process, Program, run }
-import unix
+import ./harness { TooSlow, WrongAnswer, print_row, print_times, processor_time }
 
 // `stride` is the distance between rows, in bytes.
 data Table { rows: Int, stride: Int }
@@ -37,24 +37,14 @@ fn Column.step(edit self, edit process: Process) -> Call<Work> {
   if @passes_left == 0 { :return_to_parent } else { :keep_running }
 }
 
-data WrongAnswer { table: Table }
-data TooSlow { table: Table }
-
-// Other scripts run beside this one, so it goes by processor time, in milliseconds.
-fn time_used() -> F64 {
-  :ok(user, system, _) =
-    unix.Process.resource_usage() else panic("a process can read its own usage")
-  F64(user + system) / 1000.0
-}
-
-fn time(table: Table, columns: Int, passes: Int) -> F64 {
-  start = time_used()
+fn time(table: Table, columns: Int, passes: Int) -> Duration {
+  start = processor_time()
   outcome =
     run(Work.parent(Parent { table, columns, passes }), Memory.new(table.rows * table.stride))
-  taken = time_used() - start
+  taken = processor_time() - start
   for row in 0..table.rows {
     if outcome.memory.load_floats(row * table.stride, columns).any(x => x != F64(passes)) {
-      fail WrongAnswer { table }
+      fail WrongAnswer { workload: "{table}" }
     }
   }
 
@@ -68,17 +58,15 @@ fn compare(rows: Int, strides: [Int], columns: Int, passes: Int) {
   for stride in strides[1..] {
     table = Table { rows, stride }
     taken = time(table, columns, passes)
-    if taken > 4.0 * usual { fail TooSlow { table } }
+    if taken > usual * 4 { fail TooSlow { workload: "{table}" } }
     slowest = max(slowest, taken)
   }
 
-  Console.print("{ms(usual)}{ms(slowest)}  {columns} of the columns of {rows} rows, {passes} times")
+  print_times([usual, slowest], "{columns} of the columns of {rows} rows, {passes} times")
 }
 
-fn ms(taken: F64) -> Text { "{taken.to_fixed(0)} ms".pad_start(9) }
-
 fn main() {
-  Console.print("    usual  slowest")
+  print_row(["usual", "slowest"])
   compare(
     1000,
     [2400, 10_000, 2375, 4750, 9500].map(floats => 8 * floats),

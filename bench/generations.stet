@@ -1,7 +1,7 @@
 // Times deep families with no limit, and with one that they just fit, which should take about as
 // long.
 import repeatable { Call, Fault, GaveUp, Memory, Process, Program, run }
-import unix
+import ./harness { TooSlow, WrongAnswer, print_row, print_times, processor_time }
 
 // What a generation does in one step. It can start the next generation, a `helper` that just
 // returns, or a `deserter` that starts a helper and gives up.
@@ -44,42 +44,31 @@ fn Role.next(self) -> Role {
   :generation(family, left - 1)
 }
 
-// `taken` is in milliseconds of processor time, since other scripts run beside this one.
-data Timing { steps: Int, fault: Fault?, taken: Int }
-
-fn time_used() -> Int {
-  :ok(user, system, _) =
-    unix.Process.resource_usage() else panic("a process can read its own usage")
-  (user + system) / 1000
-}
+data Timing { steps: Int, fault: Fault?, taken: Duration }
 
 fn time(family: Family, generations: Int, limit: Int?) -> Timing {
-  start = time_used()
+  start = processor_time()
   first = Member { role: :generation(Frozen.of(family), generations) }
   outcome = run(first, Memory.new(0), step_limit: limit) catch stopped {
-    return Timing { steps: stopped.steps, fault: stopped.fault, taken: time_used() - start }
+    return Timing { steps: stopped.steps, fault: stopped.fault, taken: processor_time() - start }
   }
 
-  Timing { steps: outcome.steps, fault: none, taken: time_used() - start }
+  Timing { steps: outcome.steps, fault: none, taken: processor_time() - start }
 }
-
-data WrongAnswer { family: Family }
-data TooSlow { family: Family }
 
 // Returns the run with no limit.
 fn compare(family: Family, generations: Int) -> Timing {
   free = time(family, generations, none)
   limited = time(family, generations, free.steps)
-  Console.print("{column(free)}{column(limited)}  {generations} generations of {family.acts}")
-  if limited.steps != free.steps or limited.fault != free.fault { fail WrongAnswer { family } }
-  if limited.taken > 4 * free.taken { fail TooSlow { family } }
+  workload = "{generations} generations of {family.acts}"
+  print_times([free.taken, limited.taken], workload)
+  if limited.steps != free.steps or limited.fault != free.fault { fail WrongAnswer { workload } }
+  if limited.taken > free.taken * 4 { fail TooSlow { workload } }
   free
 }
 
-fn column(timing: Timing) -> Text { "{timing.taken} ms".pad_start(9) }
-
 fn main() {
-  Console.print(" no limit  limited")
+  print_row(["no limit", "limited"])
   surviving = Family {
     acts: [:start_deserter, :collect(1), :start_next, :collect(2)],
     recovers: true,
@@ -87,7 +76,7 @@ fn main() {
 
   survived = compare(surviving, 200_000)
   if survived.steps != 1_600_001 or survived.fault is not none {
-    fail WrongAnswer { family: surviving }
+    fail WrongAnswer { workload: "{surviving}" }
   }
 
   failing = Family {
@@ -98,7 +87,7 @@ fn main() {
 
   failed = compare(failing, 200_000)
   if failed.steps != 800_001 or failed.fault?.process.path().size != 200_001 {
-    fail WrongAnswer { family: failing }
+    fail WrongAnswer { workload: "{failing}" }
   }
 
   // Every way for a generation to start the next and one other child, and collect some of them.

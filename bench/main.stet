@@ -1,6 +1,7 @@
 // Times the kernel on the shapes of work that strain it, and checks each answer. Each is timed with
 // no limit on its steps, and then with one that it just fits.
 import repeatable { Call, Declarations, Memory, Outcome, Process, Program, Schedule, Totals, run }
+import ./harness { TooSlow, WrongAnswer, print_row, print_times }
 
 // `fan` starts `count` children, collects them all, and does that `rounds` times over.
 type Work = fan(Fan) | tree(Tree) | straggler(Straggler) | leaf(Job, Int) | steps(Steps)
@@ -136,9 +137,6 @@ fn computed(start: F64, times: Int = compute_steps) -> F64 {
   x
 }
 
-data WrongAnswer { workload: Text }
-data TooSlow { workload: Text }
-
 // Each workload takes under 5 s on one core, and a minute or more if its cost becomes quadratic.
 const time_limit = 30s
 
@@ -171,7 +169,7 @@ fn timed(workload: Str, work: Work, take inputs: Memory, take declared: Declarat
   taken = Clock.monotonic() - start
   limited = run(work, inputs, totals: declared, step_limit: outcome.steps)
   taken_limited = Clock.monotonic() - start - taken
-  Console.print("{column(taken)}{column(taken_limited)}  {workload}")
+  print_times([taken, taken_limited], workload)
   if max(taken, taken_limited) > time_limit { fail TooSlow { workload } }
   if limited.memory != outcome.memory or limited.totals != outcome.totals {
     fail WrongAnswer { workload }
@@ -179,8 +177,6 @@ fn timed(workload: Str, work: Work, take inputs: Memory, take declared: Declarat
 
   outcome
 }
-
-fn column(taken: Duration) -> Text { "{taken.ms()} ms".pad_start(9) }
 
 fn time_small_steps() {
   workload = "the same, in 100,000 steps each"
@@ -243,7 +239,7 @@ fn time_all_totals() {
 }
 
 fn main() {
-  Console.print(" no limit  limited")
+  print_row(["no limit", "limited"])
   time(
     "64 children that compute",
     :fan(Fan { job: :compute, count: 64 }),

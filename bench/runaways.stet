@@ -1,5 +1,6 @@
 // Times families that would never end, to see that a limit stops each, and names the right process.
 import repeatable { Call, Memory, Pid, Process, Program, Schedule, run }
+import ./harness { WrongAnswer, print_times }
 
 const limit = 300_000
 
@@ -25,8 +26,6 @@ Runaway is Program {
   }
 }
 
-data WrongAnswer { workload: Text }
-
 fn time(workload: Str, first: Runaway, is_refused: fn(Pid) -> Bool) {
   schedules = [
     Schedule {},
@@ -34,11 +33,11 @@ fn time(workload: Str, first: Runaway, is_refused: fn(Pid) -> Bool) {
     Schedule { cores: 100_000, quantum: 1 << 50, order: :oldest_first },
   ]
 
-  var times = ""
+  var times = List<Duration>()
   for schedule in schedules {
     start = Clock.monotonic()
     _ = run(first, Memory.new(0), schedule, step_limit: limit) catch stopped {
-      times.add("{(Clock.monotonic() - start).ms()} ms".pad_start(9))
+      times.push(Clock.monotonic() - start)
       fault = stopped.fault
       if fault.problem == :out_of_steps(limit) and is_refused(fault.process) { continue }
     }
@@ -46,7 +45,7 @@ fn time(workload: Str, first: Runaway, is_refused: fn(Pid) -> Bool) {
     fail WrongAnswer { workload }
   }
 
-  Console.print("{times}  {workload}")
+  print_times(times, workload)
 }
 
 fn main() {

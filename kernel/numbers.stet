@@ -20,7 +20,7 @@ const no_starts: Starts = [0; lines_per_page + 1]
 internal type Surroundings = [u64; lines_per_page + 2]
 
 // Most pages get one number, or a run of them that lie end to end, as those from `first` to `end`
-// do. Only the `others` take room. With a bit for every number, the benchmark took 40% longer.
+// do. Only the `others` take room. With a bit for every number, bench/main.stet took 40% longer.
 internal type Numbers { first: Start = 0, end: End = 0, others: Box<Starts>? = none }
   claim is_run(@first, @end)
 

@@ -1,5 +1,5 @@
 // Processes that start and collect helpers for ever. A limit has to stop them in little memory, and
-// the benchmark has the large ones.
+// bench/footprint.stet has the large ones.
 import random
 import tasks
 import /repeatable { Call, Fault, GaveUp, Memory, Process, Program, Schedule, run }

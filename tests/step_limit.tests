@@ -1,4 +1,5 @@
-// Runs that have a limit on their steps. The benchmark has the large ones.
+// Runs that have a limit on their steps. The large ones are in bench/: main.stet and
+// generations.stet have runs that fit, and runaways.stet has runs that would never end.
 import /kernel/script { Op, Script }
 import /repeatable {
   Call, Fault, GaveUp, Memory, Outcome, Process, Program, Schedule, Stopped, run,
