@@ -1,19 +1,14 @@
 // Times the kernel on the shapes of work that strain it, and checks each answer. Each is timed with
 // no limit on its steps, and then with one that it just fits.
-import repeatable { Call, Declarations, Memory, Outcome, Process, Program, Schedule, Totals, run }
+import repeatable {
+  BadAddress, BadTotal, Call, Declarations, Memory, Outcome, Process, Program, run,
+}
 import ./harness { TooSlow, WrongAnswer, print_row, print_times }
 
 // `fan` starts `count` children, collects them all, and does that `rounds` times over.
-type Work = fan(Fan) | tree(Tree) | straggler(Straggler) | leaf(Job, Int) | steps(Steps)
+type Work = fan(Fan) | tree(Tree) | straggler(Straggler) | leaf(Leaf)
 
-data Fan {
-  job: Job,
-  count: Int,
-  rounds: Int = 1,
-  in_steps: Bool = false,
-  started: Int = 0,
-  collected: Int = 0,
-}
+data Fan { job: Job, count: Int, rounds: Int = 1, started: Int = 0, collected: Int = 0 }
 
 // Splits a range of slots between two children, down to single ones, which store their index.
 // If it's lopsided, the first child gets just one.
@@ -23,8 +18,8 @@ data Tree { from: Int, to: Int, is_lopsided: Bool = false, calls: Int = 0 }
 // collected last, so the 2 stays in the history, though the others all saw it.
 data Straggler { count: Int, calls: Int = 0 }
 
-// Does the job `compute`, a little in each of many steps.
-data Steps { index: Int, x: F64, done: Int = 0 }
+// Does a job, in one step unless it's `compute_in_steps`.
+data Leaf { job: Job, index: Int, steps: Int = 0, x: F64 = 0.0 }
 
 // What each child of a fan does, given its index.
 type Job =
@@ -35,6 +30,7 @@ type Job =
   | grow_block
   | grow_block_singly
   | compute
+  | compute_in_steps
   | add_tenths
   | add_to_own_total
   | add_to_own_band
@@ -50,11 +46,7 @@ Work is Program {
       :fan(fan) => fan.step(edit process)
       :tree(tree) => tree.step(edit process)
       :straggler(straggler) => straggler.step(edit process)
-      :steps(steps) => steps.step(edit process)
-      :leaf(job, index) => {
-        do_job(job, index, edit process)
-        :return_to_parent
-      }
+      :leaf(leaf) => leaf.step(edit process)
     }
   }
 }
@@ -66,24 +58,10 @@ fn Fan.step(edit self, edit process: Process) -> Call<Work> {
     return :collect(@collected)
   }
 
-  if @job is :read_argument { process.store_int(argument_at, @started) }
-  if @job is :add_to_own_total and @started == 0 {
-    for n in 1..=@count { process.add_to_total("total {n}", 1.0) }
-  }
-
-  if @job is :add_to_own_band { process.add_to_total("rate", F64(@started)) }
+  index = @started % @count
   @started += 1
-  index = (@started - 1) % @count
-  if @in_steps { return :start(:steps(Steps { index, x: F64(index) })) }
-  :start(:leaf(@job, index))
-}
-
-fn Steps.step(edit self, edit process: Process) -> Call<Work> {
-  @x = computed(@x, compute_steps / many)
-  @done += 1
-  if @done < many { return :keep_running }
-  process.store_float(8 * @index, @x)
-  :return_to_parent
+  @job.prepare(index, edit process)
+  :start(:leaf(Leaf { job: @job, index }))
 }
 
 fn Tree.step(edit self, edit process: Process) -> Call<Work> {
@@ -104,16 +82,27 @@ fn Tree.step(edit self, edit process: Process) -> Call<Work> {
 
 fn Straggler.step(edit self, edit process: Process) -> Call<Work> {
   @calls += 1
-  if @calls == 1 { return :start(:leaf(:fill_slot, 1)) }
+  if @calls == 1 { return :start(:leaf(Leaf { job: :fill_slot, index: 1 })) }
   if @calls == 2 { process.store_byte(0, 2) }
-  if @calls <= @count + 1 { return :start(:leaf(:raise_flag, 0)) }
+  if @calls <= @count + 1 { return :start(:leaf(Leaf { job: :raise_flag, index: 0 })) }
   if @calls <= 2 * @count + 1 { return :collect(@calls - @count) }
   if @calls == 2 * @count + 2 { :collect(1) } else { :return_to_parent }
 }
 
-fn do_job(job: Job, index: Int, edit process: Process) {
+// The parent's part of a job, just before it starts the child with this index.
+fn Job.prepare(self, index: Int, edit process: Process) {
+  match self {
+    :read_argument => process.store_int(argument_at, index)
+    :add_to_own_total if index == 0 => for n in 1..=many { process.add_to_total("total {n}", 1.0) }
+    :add_to_own_band => process.add_to_total("rate", F64(index))
+    else => {}
+  }
+}
+
+fn Leaf.step(edit self, edit process: Process) -> Call<Work> {
+  index = @index
   block = 8 * index * block_floats
-  match job {
+  match @job {
     :fill_slot => process.store_int(8 * index, index)
     :read_argument => process.store_int(8 * index, process.load_int(argument_at))
     :raise_flag => process.store_byte(64 * (index % 2), 1)
@@ -125,10 +114,18 @@ fn do_job(job: Job, index: Int, edit process: Process) {
       process.store_float(at, process.load_float(at) + 1.0)
     }
     :compute => process.store_float(8 * index, computed(F64(index)))
+    :compute_in_steps => {
+      @x = computed(if @steps == 0 { F64(index) } else { @x }, compute_steps / many)
+      @steps += 1
+      if @steps < many { return :keep_running }
+      process.store_float(8 * index, @x)
+    }
     :add_tenths => for _ in 0..many { process.add_to_total("rate", 0.1) }
     :add_to_own_total => process.add_to_total("total {index + 1}", F64(index + 1))
     :add_to_own_band => process.add_to_total("rate", F64(index))
   }
+
+  :return_to_parent
 }
 
 fn computed(start: F64, times: Int = compute_steps) -> F64 {
@@ -140,50 +137,26 @@ fn computed(start: F64, times: Int = compute_steps) -> F64 {
 // Each workload takes under 5 s on one core, and a minute or more if its cost becomes quadratic.
 const time_limit = 30s
 
-fn time(
-  workload: Str,
-  work: Work,
-  take inputs: Memory,
-  is_right: fn(Memory) -> Bool fails repeatable.BadAddress,
-) {
-  if not is_right(timed(workload, work, inputs, Declarations.new()).memory) {
-    fail WrongAnswer { workload }
-  }
+data Workload {
+  name: Text,
+  first: Work,
+  inputs: Memory = Memory.new(0),
+  totals: Declarations = Declarations.new(),
 }
 
-// Times a fan of children that use only totals.
-fn time_totals(
-  workload: Str,
-  fan: Fan,
-  take declared: Declarations,
-  is_right: fn(Totals) -> Bool fails repeatable.BadTotal,
-) {
-  if not is_right(timed(workload, :fan(fan), Memory.new(0), declared).totals) {
-    fail WrongAnswer { workload }
-  }
-}
-
-fn timed(workload: Str, work: Work, take inputs: Memory, take declared: Declarations) -> Outcome {
+// Runs a workload with no limit and then with one, prints both times and checks both answers.
+fn time(take workload: Workload, is_right: fn(Outcome) -> Bool fails BadAddress | BadTotal) {
+  Workload { name, first, inputs, totals } = take workload
+  var memory = inputs
   start = Clock.monotonic()
-  outcome = run(work, inputs.snapshot(), totals: declared)
+  free = run(first, memory.snapshot(), totals: totals)
   taken = Clock.monotonic() - start
-  limited = run(work, inputs, totals: declared, step_limit: outcome.steps)
+  limited = run(first, memory, totals: totals, step_limit: free.steps)
   taken_limited = Clock.monotonic() - start - taken
-  print_times([taken, taken_limited], workload)
-  if max(taken, taken_limited) > time_limit { fail TooSlow { workload } }
-  if limited.memory != outcome.memory or limited.totals != outcome.totals {
-    fail WrongAnswer { workload }
-  }
-
-  outcome
-}
-
-fn time_small_steps() {
-  workload = "the same, in 100,000 steps each"
-  fan = Fan { job: :compute, count: 64, in_steps: true }
-  outcome = timed(workload, :fan(fan), Memory.new(512), Declarations.new())
-  if outcome.steps != 6_400_129 or outcome.memory.load_float(8 * 63) != computed(63.0) {
-    fail WrongAnswer { workload }
+  print_times([taken, taken_limited], name)
+  if max(taken, taken_limited) > time_limit { fail TooSlow { workload: name } }
+  if limited.memory != free.memory or limited.totals != free.totals or not is_right(free) {
+    fail WrongAnswer { workload: name }
   }
 }
 
@@ -207,13 +180,118 @@ fn one_total(edges: [F64]) -> Declarations {
   declared
 }
 
-fn time_all_totals() {
-  time_totals(
-    "64 children each add 0.1 to a total 100,000 times",
-    Fan { job: :add_tenths, count: 64 },
-    one_total([0.0, 0.1, 1.0]),
-    totals => {
-      rate = totals.read("rate")
+fn heavy_children() {
+  time(
+    Workload {
+      name: "64 children that compute",
+      first: :fan(Fan { job: :compute, count: 64 }),
+      inputs: Memory.new(512),
+    },
+    outcome => outcome.memory.load_float(8 * 63) == computed(63.0),
+  )
+  time(
+    Workload {
+      name: "the same, in 100,000 steps each",
+      first: :fan(Fan { job: :compute_in_steps, count: 64 }),
+      inputs: Memory.new(512),
+    },
+    outcome => outcome.steps == 6_400_129 and outcome.memory.load_float(8 * 63) == computed(63.0),
+  )
+
+  for (how, job) in [("a page", Job.grow_block), ("a float", Job.grow_block_singly)] {
+    time(
+      Workload {
+        name: "64 children rewrite 256 MiB 4 times, {how} at a time",
+        first: :fan(Fan { job, count: 64, rounds: 4 }),
+        inputs: Memory.new(1 << 28),
+      },
+      outcome => outcome.memory.load_floats(0, 1 << 25).all(x => x == 4.0),
+    )
+  }
+}
+
+fn many_children() {
+  time(
+    Workload {
+      name: "100,000 children store a number each",
+      first: :fan(Fan { job: :fill_slot, count: 100_000 }),
+      inputs: Memory.new(800_000),
+    },
+    outcome => has_indexes(outcome.memory, 100_000, 8),
+  )
+  time(
+    Workload {
+      name: "the same, where each inherits 256 MiB of written pages",
+      first: :fan(Fan { job: :fill_slot, count: 100_000 }),
+      inputs: with_every_page_written(1 << 28),
+    },
+    outcome => has_indexes(outcome.memory, 100_000, 8),
+  )
+  time(
+    Workload {
+      name: "100,000 children raise the same two flags",
+      first: :fan(Fan { job: :raise_flag, count: 100_000 }),
+      inputs: Memory.new(128),
+    },
+    outcome => outcome.memory.load_byte(0) == 1 and outcome.memory.load_byte(64) == 1,
+  )
+  time(
+    Workload {
+      name: "100,000 children overwrite a byte that an older one hasn't seen",
+      first: :straggler(Straggler { count: 100_000 }),
+      inputs: Memory.new(16),
+    },
+    outcome => outcome.memory.load_byte(0) == 1 and outcome.memory.load_int(8) == 1,
+  )
+}
+
+fn huge_memories() {
+  time(
+    Workload {
+      name: "16,384 children write all over 1 TiB",
+      first: :fan(Fan { job: :scatter, count: 1 << 14 }),
+      inputs: Memory.new(1 << 40),
+    },
+    outcome => has_indexes(outcome.memory, 1 << 14, 1 << 26),
+  )
+  time(
+    Workload {
+      name: "100,000 children are each passed a number at the end of 64 PiB",
+      first: :fan(Fan { job: :read_argument, count: 100_000 }),
+      inputs: Memory.new(1 << 56),
+    },
+    outcome => has_indexes(outcome.memory, 100_000, 8),
+  )
+}
+
+fn deep_families() {
+  time(
+    Workload {
+      name: "a binary tree of 524,287 processes",
+      first: :tree(Tree { from: 0, to: 1 << 18 }),
+      inputs: Memory.new(8 << 18),
+    },
+    outcome => has_indexes(outcome.memory, 1 << 18, 8),
+  )
+  time(
+    Workload {
+      name: "a family of 20,000 generations",
+      first: :tree(Tree { from: 0, to: 20_000, is_lopsided: true }),
+      inputs: Memory.new(160_000),
+    },
+    outcome => has_indexes(outcome.memory, 20_000, 8),
+  )
+}
+
+fn busy_totals() {
+  time(
+    Workload {
+      name: "64 children each add 0.1 to a total 100,000 times",
+      first: :fan(Fan { job: :add_tenths, count: 64 }),
+      totals: one_total([0.0, 0.1, 1.0]),
+    },
+    outcome => {
+      rate = outcome.totals.read("rate")
       (rate.count, rate.sum, rate.mean) == (6_400_000, 640_000.0, 0.1)
         and rate.bands == [0, 0, 6_400_000, 0]
     },
@@ -221,89 +299,32 @@ fn time_all_totals() {
 
   var declared = Declarations.new()
   for n in 1..=many { declared.add("total {n}") }
-  time_totals(
-    "100,000 children each add to one of 100,000 totals",
-    Fan { job: :add_to_own_total, count: many },
-    declared,
-    totals => List.filled_by(many, i => i + 1).all(n => {
-      reading = totals.read("total {n}")
+  time(
+    Workload {
+      name: "100,000 children each add to one of 100,000 totals",
+      first: :fan(Fan { job: :add_to_own_total, count: many }),
+      totals: declared,
+    },
+    outcome => List.filled_by(many, i => i + 1).all(n => {
+      reading = outcome.totals.read("total {n}")
       reading.count == 2 and reading.sum == F64(n + 1)
     }),
   )
-  time_totals(
-    "100,000 children, and their parent before each start, add to a total with 100,000 edges",
-    Fan { job: :add_to_own_band, count: many },
-    one_total(List.filled_by(many, i => F64(i))),
-    totals => totals.read("rate").bands == [0] + List.filled(many, 2),
+  time(
+    Workload {
+      name: "100,000 children, and their parent before each start, add to a total with 100,000 edges",
+      first: :fan(Fan { job: :add_to_own_band, count: many }),
+      totals: one_total(List.filled_by(many, i => F64(i))),
+    },
+    outcome => outcome.totals.read("rate").bands == [0] + List.filled(many, 2),
   )
 }
 
 fn main() {
   print_row(["no limit", "limited"])
-  time(
-    "64 children that compute",
-    :fan(Fan { job: :compute, count: 64 }),
-    Memory.new(512),
-    memory => memory.load_float(8 * 63) == computed(63.0),
-  )
-  time_small_steps()
-
-  for (how, job) in [("a page", Job.grow_block), ("a float", Job.grow_block_singly)] {
-    time(
-      "64 children rewrite 256 MiB 4 times, {how} at a time",
-      :fan(Fan { job, count: 64, rounds: 4 }),
-      Memory.new(1 << 28),
-      memory => memory.load_floats(0, 1 << 25).all(x => x == 4.0),
-    )
-  }
-
-  time(
-    "100,000 children store a number each",
-    :fan(Fan { job: :fill_slot, count: 100_000 }),
-    Memory.new(800_000),
-    memory => has_indexes(memory, 100_000, 8),
-  )
-  time(
-    "the same, where each inherits 256 MiB of written pages",
-    :fan(Fan { job: :fill_slot, count: 100_000 }),
-    with_every_page_written(1 << 28),
-    memory => has_indexes(memory, 100_000, 8),
-  )
-  time(
-    "100,000 children raise the same two flags",
-    :fan(Fan { job: :raise_flag, count: 100_000 }),
-    Memory.new(128),
-    memory => memory.load_byte(0) == 1 and memory.load_byte(64) == 1,
-  )
-  time(
-    "100,000 children overwrite a byte that an older one hasn't seen",
-    :straggler(Straggler { count: 100_000 }),
-    Memory.new(16),
-    memory => memory.load_byte(0) == 1 and memory.load_int(8) == 1,
-  )
-  time(
-    "16,384 children write all over 1 TiB",
-    :fan(Fan { job: :scatter, count: 1 << 14 }),
-    Memory.new(1 << 40),
-    memory => has_indexes(memory, 1 << 14, 1 << 26),
-  )
-  time(
-    "100,000 children are each passed a number at the end of 64 PiB",
-    :fan(Fan { job: :read_argument, count: 100_000 }),
-    Memory.new(1 << 56),
-    memory => has_indexes(memory, 100_000, 8),
-  )
-  time(
-    "a binary tree of 524,287 processes",
-    :tree(Tree { from: 0, to: 1 << 18 }),
-    Memory.new(8 << 18),
-    memory => has_indexes(memory, 1 << 18, 8),
-  )
-  time(
-    "a family of 20,000 generations",
-    :tree(Tree { from: 0, to: 20_000, is_lopsided: true }),
-    Memory.new(160_000),
-    memory => has_indexes(memory, 20_000, 8),
-  )
-  time_all_totals()
+  heavy_children()
+  many_children()
+  huge_memories()
+  deep_families()
+  busy_totals()
 }
