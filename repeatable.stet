@@ -7,12 +7,12 @@
 pub module
 
 import ./kernel/declarations
+import ./kernel/family
 import ./kernel/fault
 import ./kernel/memory
 import ./kernel/pid
 import ./kernel/program
 import ./kernel/schedule
-import ./kernel/scheduler
 import ./kernel/tally
 import ./kernel/totals
 
@@ -32,9 +32,9 @@ pub type Tagged = tally.Tagged
 
 pub type Schedule = schedule.Schedule
 pub type Order = schedule.Order
-pub type Outcome = scheduler.Outcome
+pub type Outcome = family.Outcome
 
-pub type Stopped = scheduler.Stopped
+pub type Stopped = family.Stopped
 pub type Fault = fault.Fault
 pub type Problem = fault.Problem
 pub type Clash = fault.Clash
@@ -54,5 +54,5 @@ pub fn run<P: Program>(
   take totals: Declarations = Declarations.new(),
   step_limit: StepLimit? = none,
 ) -> Outcome fails Stopped {
-  scheduler.run(first, inputs, under, totals, step_limit)
+  family.run(first, inputs, under, totals, step_limit)
 }

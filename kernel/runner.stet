@@ -163,3 +163,5 @@ internal fn Runner.leave_children(edit self, key: Int) -> List<Finished> {
 internal fn Runner.finish(take self) -> Finished {
   Finished { report: (take @task).into_report(), trail: take @trail }
 }
+
+internal fn Runner.into_task(take self) -> Task<P> { take @task }

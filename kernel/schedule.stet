@@ -16,7 +16,8 @@ pub type Order = newest_first | oldest_first | shuffled(Int)
 // The processes that are ready to run, by the scheduler's keys for them.
 internal type ReadyQueue { schedule: Schedule, keys: Deque<Int>, rng: random.Rng }
 
-internal data Turn { key: Int, steps: Positive }
+// The process with this key may take up to `length` steps.
+internal data Turn { key: Int, length: Positive }
 
 internal fn ReadyQueue.new(schedule: Schedule) -> ReadyQueue {
   seed = if schedule.order is :shuffled(given) { given } else { 0 }
@@ -38,13 +39,13 @@ internal fn ReadyQueue.next_round(edit self) -> List<Turn> {
 
 fn ReadyQueue.next_turn(edit self) -> Turn? {
   match @schedule.order {
-    :newest_first => Turn { key: try @keys.pop_back(), steps: @schedule.quantum }
-    :oldest_first => Turn { key: try @keys.pop_front(), steps: @schedule.quantum }
+    :newest_first => Turn { key: try @keys.pop_back(), length: @schedule.quantum }
+    :oldest_first => Turn { key: try @keys.pop_front(), length: @schedule.quantum }
     :shuffled(_) => {
       newest = try @keys.pop_back()
       at = @rng.below(@keys.size + 1)
       key = if at == @keys.size { newest } else { replace(edit @keys[at], newest) }
-      Turn { key, steps: 1 + @rng.below(@schedule.quantum) }
+      Turn { key, length: 1 + @rng.below(@schedule.quantum) }
     }
   }
 }

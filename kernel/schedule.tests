@@ -17,7 +17,7 @@ test "each order fills the cores from its own end of the queue" {
 test "every process gets one turn, of at most the quantum" (schedule: Schedule, count: u8) {
   turns = rounds(schedule, count).flatten()
   expect turns.map(turn => turn.key).sorted() == List.filled_by(count, key => key)
-  expect turns.all(turn => turn.steps <= schedule.quantum)
+  expect turns.all(turn => turn.length <= schedule.quantum)
 }
 
 test "seeds reach every order and every length of turn" {
@@ -25,7 +25,7 @@ test "seeds reach every order and every length of turn" {
   for seed in 0..100 {
     turns = rounds(Schedule { quantum: 4, order: :shuffled(seed) }, 3).flatten()
     orders.add(turns.map(turn => turn.key))
-    for turn in turns { lengths.add(turn.steps) }
+    for turn in turns { lengths.add(turn.length) }
   }
 
   expect orders.size == 6 and lengths.size == 4
