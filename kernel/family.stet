@@ -2,11 +2,12 @@
 import ./address_space { AddressSpace }
 import ./declarations { Declarations }
 import ./fault { Fault, StepLimit }
+import ./limit { Overrun, run_within }
 import ./memory { Memory }
 import ./pid { Pid }
 import ./program { Process, Program }
 import ./schedule { Schedule }
-import ./scheduler { Overrun, Scheduler }
+import ./scheduler { Scheduler }
 import ./task { State, Task }
 import ./totals { Ledger, Totals }
 
@@ -42,10 +43,10 @@ pub fn run<P: Program>(
   step_limit: StepLimit?,
 ) -> Outcome fails Stopped {
   process = Process.new(Pid.first(), AddressSpace.new(memory), Ledger.new(declared))
-  var scheduler = Scheduler.new(Task.new(program, process), schedule, step_limit)
+  var scheduler = Scheduler.new(Task.new(program, process), schedule)
   var overrun: Overrun? = none
-  if step_limit is some(limit) {
-    overrun = scheduler.run_within(limit)
+  if step_limit is some(most) {
+    overrun = run_within(edit scheduler, most)
   } else {
     scheduler.run_to_end()
   }

@@ -9,6 +9,10 @@ import ./pid { Pid }
 // to look up at any depth.
 internal data Place { parent_key: Int, child: Size }
 
+internal fn Place.of(parent_key: Int, child: Pid) -> Place {
+  Place { parent_key, child: child.number() }
+}
+
 // The steps of one process and the descendants that it has collected, and the children that any of
 // them left behind.
 internal type Trail {
