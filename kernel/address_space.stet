@@ -18,18 +18,19 @@ internal type AddressSpace {
   touched: Map<Size, Written>,
 }
   // So the pages that weren't touched needn't be compared.
-  claim every number: Size {
-    bytes_of(@memory.shared.entry(number))
-      == bytes_of(if @touched.has(number) { @touched[number].page } else { @origin.entry(number) })
+  claim every page_index: Size {
+    bytes_of(@memory.shared.entry(page_index)) == bytes_of(
+      if @touched.has(page_index) { @touched[page_index].page } else { @origin.entry(page_index) }
+    )
   }
   claim every method { identical(@origin, old @origin) }
   claim every pub method except [fork, collect, discard] { identical(@touched, old @touched) }
 
   // A number is never forgotten.
   claim every method {
-    every page: Size {
+    every page_index: Size {
       every start: Start {
-        if (old self).has_number(page, start) { @has_number(page, start) }
+        if (old self).has_number(page_index, start) { @has_number(page_index, start) }
       }
     }
   }
@@ -45,19 +46,19 @@ internal spec fn AddressSpace.original_byte(self, address: Size) -> u8 {
 }
 
 // Whether the process has stored or merged a number that starts here in this page.
-internal spec fn AddressSpace.has_number(self, page: Size, start: Start) -> Bool {
-  @memory.has_number(page, start) or has_number_in(@touched, page, start)
+internal spec fn AddressSpace.has_number(self, page_index: Size, start: Start) -> Bool {
+  @memory.has_number(page_index, start) or has_number_in(@touched, page_index, start)
 }
 
-spec fn has_number_in(pages: Map<Size, Written>, page: Size, start: Start) -> Bool {
-  pages.get(page) is some(written) and written.numbers.has(start)
+spec fn has_number_in(pages: Map<Size, Written>, page_index: Size, start: Start) -> Bool {
+  pages.get(page_index) is some(written) and written.numbers.has(start)
 }
 
 // Whether it has the number at this address in each page that it lies on.
 internal spec fn AddressSpace.has_whole_number(self, address: Int) -> Bool {
-  every page: Size {
+  every page_index: Size {
     every start: Start {
-      if page * page_size + start == address { @has_number(page, start) }
+      if page_index * page_size + start == address { @has_number(page_index, start) }
     }
   }
 }
@@ -70,8 +71,9 @@ internal spec fn AddressSpace.changed_whole_number(self, address: Size) -> Bool 
 }
 
 // Whether it has that number, and some byte of it isn't the one that the process started with.
-internal spec fn AddressSpace.changed_number(self, page: Size, start: Start) -> Bool {
-  @has_number(page, start) and @memory.number_differs_from(@origin, page * page_size + start)
+internal spec fn AddressSpace.changed_number(self, page_index: Size, start: Start) -> Bool {
+  @has_number(page_index, start)
+    and @memory.number_differs_from(@origin, page_index * page_size + start)
 }
 
 // The value that a byte has now, if it isn't the one that the process started with, or is part of a
@@ -85,12 +87,12 @@ internal spec fn AddressSpace.changed_byte(self, address: Size) -> u8? {
 
 // The same, of what the process has stored since its last meeting.
 spec fn AddressSpace.lately_changed_byte(self, address: Size) -> u8? {
-  page = address / page_size
+  page_index = address / page_size
   at = address % page_size
   is_changed = @memory.differs_from(@memory.shared, address)
     or any start in at - word_size + 1..=at {
-      @memory.has_number(page, start)
-        and @memory.number_differs_from(@memory.shared, page * page_size + start)
+      @memory.has_number(page_index, start)
+        and @memory.number_differs_from(@memory.shared, page_index * page_size + start)
     }
 
   if is_changed { @memory.byte_at(address) } else { none }
@@ -98,8 +100,10 @@ spec fn AddressSpace.lately_changed_byte(self, address: Size) -> u8? {
 
 // Whether the process has just the numbers that it had.
 internal spec fn AddressSpace.has_same_numbers(self, earlier: AddressSpace) -> Bool {
-  every page: Size {
-    every start: Start { @has_number(page, start) == earlier.has_number(page, start) }
+  every page_index: Size {
+    every start: Start {
+      @has_number(page_index, start) == earlier.has_number(page_index, start)
+    }
   }
 }
 
@@ -109,17 +113,17 @@ internal spec fn AddressSpace.has_merged_numbers(
   earlier: AddressSpace,
   changes: Changes,
 ) -> Bool {
-  every page: Size {
+  every page_index: Size {
     every start: Start {
-      @has_number(page, start)
-        == (earlier.has_number(page, start) or changes_number(changes, page, start))
+      @has_number(page_index, start)
+        == (earlier.has_number(page_index, start) or changes_number(changes, page_index, start))
     }
   }
 }
 
 // Whether the process has stored to this page, or merged a change to it.
-spec fn AddressSpace.has_touched(self, number: Size) -> Bool {
-  @touched.has(number) or @memory.private.entry(number) is not none
+spec fn AddressSpace.has_touched(self, page_index: Size) -> Bool {
+  @touched.has(page_index) or @memory.private.entry(page_index) is not none
 }
 
 // Whether a child missed this write, which may be one of the parent's since its last meeting.
@@ -146,7 +150,7 @@ internal fn AddressSpace.new(take memory: Memory) -> AddressSpace {
   claim result.memory.has_same_bytes(memory)
   claim result.history.last_child == 0 and result.history.uncollected.is_empty()
   claim every address: Size { result.original_byte(address) == memory.byte_at(address) }
-  claim every number: Size { not result.has_touched(number) }
+  claim every page_index: Size { not result.has_touched(page_index) }
 
   origin = memory.snapshot().shared
   AddressSpace { memory, history: History.new(), origin, touched: Map() }
@@ -206,8 +210,9 @@ internal fn AddressSpace.fork(edit self) -> (Size, AddressSpace) {
     }
   }
 
-  claim every number: Size {
-    not result.1.has_touched(number) and if @has_touched(number) { (old self).has_touched(number) }
+  claim every page_index: Size {
+    not result.1.has_touched(page_index)
+      and if @has_touched(page_index) { (old self).has_touched(page_index) }
   }
 
   claim PageChange.between.calls.size <= old @memory.private.count
@@ -219,49 +224,53 @@ internal fn AddressSpace.fork(edit self) -> (Size, AddressSpace) {
 // Compares the pages that were touched with the snapshot, and returns those that differ.
 internal fn AddressSpace.into_changes(take self) -> Changes {
   claim every address: Size { new_value(result, address) == @changed_byte(address) }
-  claim every page: Size {
+  claim every page_index: Size {
     every start: Start {
-      changes_number(result, page, start) == @changed_number(page, start)
+      changes_number(result, page_index, start) == @changed_number(page_index, start)
     }
   }
 
-  claim every number, _ in result { @has_touched(number) }
+  claim every page_index, _ in result { @has_touched(page_index) }
   claim PageChange.between.calls.size <= @touched.size + @memory.private.count
 
   spec whole = self
   AddressSpace { memory, origin, touched, .. } = take self
   var own = memory, latest = touched
   pages = own.take_private_pages()
-  for number, written in pages {
+  for page_index, written in pages {
     invariant latest.size + _rest.size() <= whole.touched.size + whole.memory.private.count
-    invariant every page: Size {
-      if pages.has(page) and not _rest.has(page) {
-        latest.get(page) is some(kept)
-          and kept.page.value == whole.memory.contents(page)
+    invariant every other: Size {
+      if pages.has(other) and not _rest.has(other) {
+        latest.get(other) is some(kept)
+          and kept.page.value == whole.memory.contents(other)
           and every start: Start {
-            has_number_in(latest, page, start) == whole.has_number(page, start)
+            has_number_in(latest, other, start) == whole.has_number(other, start)
           }
       } else {
-        identical(latest.get(page), whole.touched.get(page))
+        identical(latest.get(other), whole.touched.get(other))
       }
     }
 
-    touch(edit latest, number, written)
+    touch(edit latest, page_index, written)
   }
 
   changes = changes_between(origin, latest)
-  prove every page: Size {
-    whole.memory.contents(page)
-      == if latest.get(page) is some(kept) { kept.page.value } else { bytes_of(origin.entry(page)) }
+  prove every page_index: Size {
+    whole.memory.contents(page_index)
+      == if latest.get(page_index) is some(kept) {
+        kept.page.value
+      } else {
+        bytes_of(origin.entry(page_index))
+      }
   }
 
   prove every address: Int {
     is_rewritten(origin, latest, address) == whole.memory.differs_from(origin, address)
   }
 
-  prove every page: Size {
+  prove every page_index: Size {
     every start: Start {
-      changes_number(changes, page, start) == whole.changed_number(page, start)
+      changes_number(changes, page_index, start) == whole.changed_number(page_index, start)
     }
   }
 
@@ -306,8 +315,10 @@ internal fn AddressSpace.collect(edit self, child: Size, take changes: Changes) 
     }
   }
 
-  claim every number: Size {
-    if @has_touched(number) { (old self).has_touched(number) or changes.has(number) }
+  claim every page_index: Size {
+    if @has_touched(page_index) {
+      (old self).has_touched(page_index) or changes.has(page_index)
+    }
   }
 
   claim PageChange.between.calls.size <= old @memory.private.count
@@ -336,8 +347,8 @@ internal fn AddressSpace.discard(edit self, child: Size) {
     }
   }
 
-  claim every number: Size {
-    if @has_touched(number) { (old self).has_touched(number) }
+  claim every page_index: Size {
+    if @has_touched(page_index) { (old self).has_touched(page_index) }
   }
 
   claim PageChange.between.calls.size <= old @memory.private.count
@@ -351,16 +362,18 @@ fn AddressSpace.merge(edit self, changes: Changes) {
   claim @has_merged(old @memory, changes) and @memory.private.count == 0
   claim @has_merged_numbers(old self, changes)
   claim identical(@history, old @history) and @memory.size == old @memory.size
-  claim every number, _ in @touched { (old @touched).has(number) or changes.has(number) }
+  claim every page_index, _ in @touched {
+    (old @touched).has(page_index) or changes.has(page_index)
+  }
 
-  for number, change in changes {
+  for page_index, change in changes {
     invariant @memory.private.count == 0
     invariant every other, _ in @touched { (old @touched).has(other) or changes.has(other) }
-    invariant every page: Size {
+    invariant every other: Size {
       every start: Start {
-        has_number_in(@touched, page, start)
-          == (has_number_in(old @touched, page, start)
-            or (not _rest.has(page) and changes_number(changes, page, start)))
+        has_number_in(@touched, other, start)
+          == (has_number_in(old @touched, other, start)
+            or (not _rest.has(other) and changes_number(changes, other, start)))
       }
     }
 
@@ -375,12 +388,12 @@ fn AddressSpace.merge(edit self, changes: Changes) {
 
     // If this page is still as the child first saw it, the child's version is the merged one. It's
     // then nearly always the very same Frozen, which `==` sees without reading it.
-    if @memory.shared.get(number) == change.before {
-      @put_page(number, Written { page: change.after, numbers: change.numbers })
+    if @memory.shared.get(page_index) == change.before {
+      @put_page(page_index, Written { page: change.after, numbers: change.numbers })
     } else {
-      var page: Page = @memory.shared.bytes(number)
-      change.apply_to(edit page)
-      @put_page(number, Written { page: Frozen.of(page), numbers: change.numbers })
+      var merged: Page = @memory.shared.bytes(page_index)
+      change.apply_to(edit merged)
+      @put_page(page_index, Written { page: Frozen.of(merged), numbers: change.numbers })
     }
   }
 }
@@ -397,7 +410,7 @@ fn AddressSpace.record_own_writes(edit self) {
     }
   }
 
-  claim every number, _ in @touched { (old self).has_touched(number) }
+  claim every page_index, _ in @touched { (old self).has_touched(page_index) }
   claim PageChange.between.calls.size <= old @memory.private.count
 
   pages = @memory.take_private_pages()
@@ -407,11 +420,14 @@ fn AddressSpace.record_own_writes(edit self) {
       == (old @memory).differs_from((old @memory).shared, address)
   }
 
-  prove every page: Size {
+  prove every page_index: Size {
     every start: Start {
-      changes_number(changes, page, start)
-        == ((old @memory).has_number(page, start)
-          and (old @memory).number_differs_from((old @memory).shared, page * page_size + start))
+      changes_number(changes, page_index, start)
+        == ((old @memory).has_number(page_index, start)
+          and (old @memory).number_differs_from(
+            (old @memory).shared,
+            page_index * page_size + start,
+          ))
     }
   }
 
@@ -420,7 +436,7 @@ fn AddressSpace.record_own_writes(edit self) {
   }
 
   @history.record_all(the_parent, changes)
-  for number, written in pages {
+  for page_index, written in pages {
     invariant @memory.private.count == 0
     invariant every other, _ in @touched { (old self).has_touched(other) }
     invariant every other: Size {
@@ -432,44 +448,44 @@ fn AddressSpace.record_own_writes(edit self) {
         }
     }
 
-    invariant every page: Size {
+    invariant every other: Size {
       every start: Start {
-        has_number_in(@touched, page, start)
-          == (has_number_in(old @touched, page, start)
-            or (not _rest.has(page) and has_number_in(pages, page, start)))
+        has_number_in(@touched, other, start)
+          == (has_number_in(old @touched, other, start)
+            or (not _rest.has(other) and has_number_in(pages, other, start)))
       }
     }
 
-    if changes.has(number) {
-      @put_page(number, written)
+    if changes.has(page_index) {
+      @put_page(page_index, written)
     } else if not written.numbers.is_empty() {
-      touch(edit @touched, number, written)  // A later store may yet change one of its numbers.
+      touch(edit @touched, page_index, written)  // A later store may yet change one of its numbers.
     }
   }
 }
 
-fn AddressSpace.put_page(edit self, number: Size, take written: Written) {
-  @memory.put_shared_page(number, written.page)
-  touch(edit @touched, number, written)
+fn AddressSpace.put_page(edit self, page_index: Size, take written: Written) {
+  @memory.put_shared_page(page_index, written.page)
+  touch(edit @touched, page_index, written)
 }
 
 // Keeps a page's latest bytes, and the numbers of all its versions.
-fn touch(edit touched: Map<Size, Written>, number: Size, take written: Written) {
+fn touch(edit touched: Map<Size, Written>, page_index: Size, take written: Written) {
   claim touched.size <= old touched.size + 1
   claim every other: Size {
-    other == number or identical(touched.get(other), (old touched).get(other))
+    other == page_index or identical(touched.get(other), (old touched).get(other))
   }
 
-  claim touched.get(number) is some(kept) and identical(kept.page, (old written).page)
+  claim touched.get(page_index) is some(kept) and identical(kept.page, (old written).page)
   claim every start: Start {
-    has_number_in(touched, number, start)
-      == (has_number_in(old touched, number, start) or (old written).numbers.has(start))
+    has_number_in(touched, page_index, start)
+      == (has_number_in(old touched, page_index, start) or (old written).numbers.has(start))
   }
 
-  if edit touched.get(number) is some(kept) {
+  if edit touched.get(page_index) is some(kept) {
     kept.page = written.page
     kept.numbers.add_all(written.numbers)
   } else {
-    touched[number] = written
+    touched[page_index] = written
   }
 }

@@ -70,7 +70,7 @@ test "a child may overwrite what it saw, even while an older sibling is uncollec
 
 test "only the pages that changed are handed over, including those from a grandchild" {
   var root = new_parent()
-  for page in 0..100 { root.store_byte(page * page_size, 1) }
+  for page_index in 0..100 { root.store_byte(page_index * page_size, 1) }
   (_, space) = root.fork()
   var child = space
   child.store_byte(0, 1)
@@ -85,7 +85,7 @@ test "only the pages that changed are handed over, including those from a grandc
 // the child's record of its snapshot is blanked, and then each page that's compared does show.
 test "the pages that a child only inherited or read are never compared" {
   var root = new_parent()
-  for page in 0..100 { root.store_byte(page * page_size, 1) }
+  for page_index in 0..100 { root.store_byte(page_index * page_size, 1) }
   (_, space) = root.fork()
   var child = space
   child.store_byte(page_size, 2)

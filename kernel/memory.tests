@@ -88,9 +88,9 @@ test "memories are equal exactly when their bytes are" {
 const model_size = 3 * page_size + 5
 
 // An address close to where two pages meet.
-data Spot { page: Int where 1 <= it <= 3, offset: Int where -9 <= it <= 4 }
+data Spot { page_index: Int where 1 <= it <= 3, offset: Int where -9 <= it <= 4 }
 
-fn Spot.address(self) -> Int { @page * page_size + @offset }
+fn Spot.address(self) -> Int { @page_index * page_size + @offset }
 
 type Count = Int where 0 <= it <= 5000
 type Step = fill(Spot, u8, Count) | byte(Spot, u8) | snapshot | switch(u8)

@@ -1,4 +1,5 @@
-// A page is the unit in which memory is shared, copied and compared.
+// A page is the unit in which memory is shared, copied and compared. Its `page_index` is its
+// first address divided by the page size. A "number" is always a stored Int or float.
 
 internal const page_size = 4096
 

@@ -19,7 +19,7 @@ internal spec fn Written.draft(self) -> Draft {
   Draft { bytes: Box.of(@page.value), numbers: @numbers }
 }
 
-type Slot { number: Size = 0, page: Draft? = none }
+type Slot { page_index: Size = 0, page: Draft? = none }
 
 // At most a quarter of the slots are in use, so that a search seldom looks at a second. `places`
 // says which slot has each page.
@@ -29,16 +29,16 @@ internal type PrivatePages {
   places: ProofOnly<SpecMap<Size, Size>>,
 }
   claim is_power_of_two(@slots.size) and @count == in_use(@slots)
-  claim every number, at in @places {
-    at < @slots.size and @slots[at].page is not none and @slots[at].number == number
+  claim every page_index, at in @places {
+    at < @slots.size and @slots[at].page is not none and @slots[at].page_index == page_index
   }
   claim every at in 0..@slots.size {
-    @slots[at].page is none or @places.get(@slots[at].number) == at
+    @slots[at].page is none or @places.get(@slots[at].page_index) == at
   }
   // A search meets no empty slot before it gets to its page.
-  claim every number, at in @places {
+  claim every page_index, at in @places {
     every passed in 0..@slots.size {
-      if is_on_the_way(first_slot(number, @slots.size), passed, at) {
+      if is_on_the_way(first_slot(page_index, @slots.size), passed, at) {
         @slots[passed].page is not none
       }
     }
@@ -53,9 +53,11 @@ spec fn is_on_the_way(from: Int, passed: Int, to: Int) -> Bool {
   if from <= to { from <= passed < to } else { from <= passed or passed < to }
 }
 
-// The page that the table has under this number.
-internal spec fn PrivatePages.entry(self, number: Size) -> Draft? {
-  if @places.get(number) is some(at) and @slots.get(at) is some(slot) and slot.page is some(page) {
+// The page that the table has at this index.
+internal spec fn PrivatePages.entry(self, page_index: Size) -> Draft? {
+  if @places.get(page_index) is some(at)
+      and @slots.get(at) is some(slot)
+      and slot.page is some(page) {
     page
   } else {
     none
@@ -64,7 +66,7 @@ internal spec fn PrivatePages.entry(self, number: Size) -> Draft? {
 
 internal fn PrivatePages.new(capacity: Size = first_capacity) -> PrivatePages {
   proved require is_power_of_two(capacity)
-  claim result.count == 0 and every number: Size { result.entry(number) is none }
+  claim result.count == 0 and every page_index: Size { result.entry(page_index) is none }
 
   PrivatePages {
     slots: List.filled(capacity, Slot {}),
@@ -76,27 +78,27 @@ internal fn PrivatePages.new(capacity: Size = first_capacity) -> PrivatePages {
 // One multiplication isn't enough. It takes evenly spaced pages to evenly spaced slots, and for
 // some spacings those bunch together. Folding the high bits in, and multiplying again, breaks the
 // pattern.
-inline fn first_slot(number: Size, capacity: Size) -> Int {
-  spread = u64(number) *% golden_ratio
+inline fn first_slot(page_index: Size, capacity: Size) -> Int {
+  spread = u64(page_index) *% golden_ratio
   Int(((spread ^ (spread >> 32)) *% golden_ratio) >> 32) & (capacity - 1)
 }
 
 // Returns the slot that has this page, or else the empty one where it belongs.
-inline fn PrivatePages.slot_of(self, number: Size) -> Size {
-  spec first = first_slot(number, @slots.size)
+inline fn PrivatePages.slot_of(self, page_index: Size) -> Size {
+  spec first = first_slot(page_index, @slots.size)
 
   claim result < @slots.size
-  claim if @places.get(number) is some(at) { result == at } else { @slots[result].page is none }
+  claim if @places.get(page_index) is some(at) { result == at } else { @slots[result].page is none }
   claim every passed in 0..@slots.size {
     if is_on_the_way(first, passed, result) { @slots[passed].page is not none }
   }
 
   mask = @slots.size - 1
-  var at = first_slot(number, @slots.size)
-  while @slots[at].page is not none and @slots[at].number != number {
+  var at = first_slot(page_index, @slots.size)
+  while @slots[at].page is not none and @slots[at].page_index != page_index {
     invariant 0 <= at < @slots.size and every passed in 0..@slots.size {
       if is_on_the_way(first, passed, at) {
-        @slots[passed].page is not none and @slots[passed].number != number
+        @slots[passed].page is not none and @slots[passed].page_index != page_index
       }
     }
 
@@ -107,65 +109,70 @@ inline fn PrivatePages.slot_of(self, number: Size) -> Size {
   at
 }
 
-internal inline fn PrivatePages.get(self, number: Size) -> edit Draft? {
+internal inline fn PrivatePages.get(self, page_index: Size) -> edit Draft? {
   if @count == 0 { return none }
-  try @slots[@slot_of(number)].page
+  try @slots[@slot_of(page_index)].page
 }
 
-internal fn PrivatePages.numbers(self) -> List<Size> {
-  claim every number: Size { result.has(number) == (@entry(number) is not none) }
+internal fn PrivatePages.page_indexes(self) -> List<Size> {
+  claim every page_index: Size { result.has(page_index) == (@entry(page_index) is not none) }
 
-  @slots.filter_map(slot => if slot.page is none { none } else { slot.number })
+  @slots.filter_map(slot => if slot.page is none { none } else { slot.page_index })
 }
 
-internal fn PrivatePages.add(edit self, number: Size, take page: Draft) {
-  claim @entry(number) == page and @count == old @count + 1
-  claim every other: Size { other == number or @entry(other) == (old self).entry(other) }
+internal fn PrivatePages.add(edit self, page_index: Size, take page: Draft) {
+  claim @entry(page_index) == page and @count == old @count + 1
+  claim every other: Size {
+    other == page_index or @entry(other) == (old self).entry(other)
+  }
 
   if 4 * (@count + 1) > @slots.size { @grow() }
-  @insert(number, page)
+  @insert(page_index, page)
 }
 
-fn PrivatePages.insert(edit self, number: Size, take page: Draft) {
-  claim @entry(number) == page and @count == old @count + 1
-  claim every other: Size { other == number or @entry(other) == (old self).entry(other) }
+fn PrivatePages.insert(edit self, page_index: Size, take page: Draft) {
+  claim @entry(page_index) == page and @count == old @count + 1
+  claim every other: Size {
+    other == page_index or @entry(other) == (old self).entry(other)
+  }
 
-  at = @slot_of(number)
+  at = @slot_of(page_index)
   if @slots[at].page is not none { panic("a page is made private only once") }
-  @slots[at] = Slot { number, page }
-  @places = proof_only(@places.with_entry(number, at))
+  @slots[at] = Slot { page_index, page }
+  @places = proof_only(@places.with_entry(page_index, at))
   @count += 1
 }
 
 fn PrivatePages.grow(edit self) {
-  claim @count == old @count and every number: Size { @entry(number) == (old self).entry(number) }
+  claim @count == old @count
+    and every page_index: Size { @entry(page_index) == (old self).entry(page_index) }
 
   PrivatePages { slots, .. } = replace(edit self, PrivatePages.new(2 * @slots.size))
   for at, slot in take slots {
     invariant @count == in_use((old @slots)[..at])
-    invariant every number: Size {
-      @entry(number)
-        == if (old @places).get(number) is some(place) and place < at {
-          (old self).entry(number)
+    invariant every page_index: Size {
+      @entry(page_index)
+        == if (old @places).get(page_index) is some(place) and place < at {
+          (old self).entry(page_index)
         } else {
           none
         }
     }
 
-    Slot { number, page } = take slot
-    if take page is some(present) { @insert(number, present) }
+    Slot { page_index, page } = take slot
+    if take page is some(present) { @insert(page_index, present) }
   }
 }
 
-// Removes all the pages, and returns them by their numbers, ready to be shared.
+// Removes all the pages, and returns them by their indexes, ready to be shared.
 internal fn PrivatePages.freeze_all(edit self) -> Map<Size, Written> {
-  claim @count == 0 and every number: Size { @entry(number) is none }
+  claim @count == 0 and every page_index: Size { @entry(page_index) is none }
   claim result.size == old @count
-  claim every number: Size {
-    if result.get(number) is some(page) {
-      (old self).entry(number) == page.draft()
+  claim every page_index: Size {
+    if result.get(page_index) is some(page) {
+      (old self).entry(page_index) == page.draft()
     } else {
-      (old self).entry(number) is none
+      (old self).entry(page_index) is none
     }
   }
 
@@ -175,16 +182,16 @@ internal fn PrivatePages.freeze_all(edit self) -> Map<Size, Written> {
   PrivatePages { slots, .. } = replace(edit self, PrivatePages.new())
   for at, slot in take slots {
     invariant frozen.size == in_use((old @slots)[..at])
-    invariant every number: Size {
-      if frozen.get(number) is some(page) {
-        (old self).entry(number) == page.draft() and (old @places)[number] < at
+    invariant every page_index: Size {
+      if frozen.get(page_index) is some(page) {
+        (old self).entry(page_index) == page.draft() and (old @places)[page_index] < at
       } else {
-        not ((old @places).get(number) is some(place) and place < at)
+        not ((old @places).get(page_index) is some(place) and place < at)
       }
     }
 
     if slot.page is some(page) {
-      frozen[slot.number] = Written { page: Frozen.of(page.bytes.value), numbers: page.numbers }
+      frozen[slot.page_index] = Written { page: Frozen.of(page.bytes.value), numbers: page.numbers }
     }
   }
 

@@ -4,18 +4,18 @@ import ./page { page_size, zeros }
 // of each row. The rows are `stride` bytes apart. It looks for as many rows again that aren't
 // there.
 fn mean_search(rows: Int, stride: Int, first: Int = 0) -> F64 {
-  numbers = List.filled_by(2 * rows, row => (first + row * stride) / page_size)
+  page_indexes = List.filled_by(2 * rows, row => (first + row * stride) / page_size)
   var pages = PrivatePages.new(), passed = 0
-  for number in numbers[..rows] {
-    pages.add(number, Draft { bytes: Box.of(zeros), numbers: Numbers.new() })
+  for page_index in page_indexes[..rows] {
+    pages.add(page_index, Draft { bytes: Box.of(zeros), numbers: Numbers.new() })
   }
 
   capacity = pages.slots.size
-  for number in numbers {
-    passed += (pages.slot_of(number) - first_slot(number, capacity)).floor_mod(capacity)
+  for page_index in page_indexes {
+    passed += (pages.slot_of(page_index) - first_slot(page_index, capacity)).floor_mod(capacity)
   }
 
-  F64(passed) / F64(numbers.size)
+  F64(passed) / F64(page_indexes.size)
 }
 
 // Pages that were placed at random would give about 0.3, when the table is at its fullest.

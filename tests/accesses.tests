@@ -6,14 +6,14 @@ import /repeatable { BadAddress, Call, Memory, Process, Program, run }
 const memory_size = 3 * 4096 + 5
 
 // An address close to where two pages meet, or to either end of the memory.
-data Spot { page: Int where 0 <= it <= 3, offset: Int where -9 <= it <= 9 }
+data Spot { page_index: Int where 0 <= it <= 3, offset: Int where -9 <= it <= 9 }
 
 type Kind = byte | int | float | bytes | floats
 
 // Stores a value of this kind, or `count` of them, and then loads from one byte further on.
 data Access { kind: Kind, spot: Spot, value: Int, count: Int where 0 <= it <= 1500 }
 
-fn Access.address(self) -> Int { @spot.page * 4096 + @spot.offset }
+fn Access.address(self) -> Int { @spot.page_index * 4096 + @spot.offset }
 
 fn Access.floats(self) -> List<F64> { List.filled_by(@count, i => F64(@value) / F64(i + 3)) }
 
@@ -105,6 +105,6 @@ fn check(accesses: [Access]) {
 test "a child's loads and stores are a Memory's" (accesses: List<Access>) { check(accesses) }
 
 test "a child's loads and stores are a Memory's, even across several pages or off the end" {
-  spot = Spot { page: each(0..=3), offset: each(-1, 0, 4) }
+  spot = Spot { page_index: each(0..=3), offset: each(-1, 0, 4) }
   check([Access { kind: each(Kind.all), spot, value: -0x0102_0304_0506_0708, count: 1100 }])
 }
