@@ -11,12 +11,13 @@ import ./kernel/family
 import ./kernel/fault
 import ./kernel/memory
 import ./kernel/pid
+import ./kernel/positive
 import ./kernel/program
 import ./kernel/schedule
 import ./kernel/tally
 import ./kernel/totals
 
-pub type Positive = schedule.Positive
+pub type Positive = positive.Positive
 pub type StepLimit = fault.StepLimit
 
 pub trait Program = program.Program

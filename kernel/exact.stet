@@ -2,7 +2,7 @@
 //
 // A *unit* is 2^-1074, the smallest float above 0. Every finite float is a whole number of units.
 import big { Integer }
-import ./schedule { Positive }
+import ./positive { Positive }
 
 const fraction_bits = 52
 const unit_exponent = 1074

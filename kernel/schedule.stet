@@ -1,7 +1,6 @@
 // Chooses which processes run, and for how long. None of it can change a run's answer.
 import random
-
-pub type Positive = Size where it >= 1
+import ./positive { Positive }
 
 // In each round, up to `cores` processes run side by side, each for up to `quantum` steps. These
 // cores are simulated, and share however many the machine has. So a number above the machine's

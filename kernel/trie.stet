@@ -2,7 +2,7 @@
 // changing a copy duplicates only the path to the changed item.
 //
 // Unlike a PageTable, it's tiny while it has few items, and needs no memory of its own for item 0.
-import ./schedule { Positive }
+import ./positive { Positive }
 
 const fanout = 8
 
