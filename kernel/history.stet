@@ -4,7 +4,8 @@
 // value is there, and it misses a sibling's that has since been overwritten or was itself refused.
 import ./changes { Changes, new_value }
 import ./page { page_size }
-import ./page_change { PageChange, Summary }
+import ./page_change { PageChange }
+import ./summary { Summary }
 
 // An author is a child's number, which counts from 1, or else this.
 internal const the_parent = 0

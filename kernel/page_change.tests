@@ -3,15 +3,15 @@ import ./page { zeros }
 // These are on both sides of the edges of lines, and there are few, so that writes often meet.
 const offsets = [0, 1, 31, 32, 63, 64, 2047, 2048, 4032, 4095]
 
-data Write { spot: Int where 0 <= it < 10, value: u8 where it <= 2 }
+pub data Write { spot: Int where 0 <= it < 10, value: u8 where it <= 2 }
 
-fn written(base: Page, writes: [Write]) -> Page {
+pub fn written(base: Page, writes: [Write]) -> Page {
   var page = base
   for write in writes { page[offsets[write.spot]] = write.value }
   page
 }
 
-fn change_of(before: Page, after: Page) -> PageChange? {
+pub fn change_of(before: Page, after: Page) -> PageChange? {
   latest = Written { page: Frozen.of(after) }
   PageChange.between(if before == zeros { none } else { Frozen.of(before) }, latest, Edges {})
 }
@@ -66,17 +66,4 @@ test "the first clash is the one that a loop over the bytes finds" (
   })
 
   expect my_change.first_clash(their_change) == expected
-}
-
-test "a summary clashes with a change exactly when one of its own does" (
-  base: [Write],
-  mine: [Write],
-  others: [List<Write>],
-) {
-  before = written(zeros, base)
-  change = change_of(before, written(before, mine)) else return
-  changes = others.filter_map(writes => change_of(before, written(before, writes)))
-  var summary = Summary.new()
-  for other in changes { summary.add(other) }
-  expect summary.clashes_with(change) == changes.any(other => change.first_clash(other) is not none)
 }
