@@ -1,6 +1,7 @@
 // One process's memory, with what it takes to hand out snapshots of it and merge them back.
 import ./changes { Changes, changes_between, changes_number, is_rewritten, new_value }
-import ./history { Collision, History, Write, the_parent }
+import ./collisions { Collision, find_collisions }
+import ./history { History, Write, the_parent }
 import ./memory { BadAddress, Memory }
 import ./numbers { Start }
 import ./page { Page, bytes_of, page_size, word_size }
@@ -324,7 +325,7 @@ internal fn AddressSpace.collect(edit self, child: Size, take changes: Changes) 
   claim PageChange.between.calls.size <= old @memory.private.count
 
   @record_own_writes()
-  collisions = @history.collisions(child, changes)
+  collisions = find_collisions(@history, child, changes)
   if collisions.is_empty() { @merge(changes) }
 
   // Refused changes are recorded too, or of three children that differ, the last two would never be
