@@ -1,11 +1,12 @@
 // One process's memory, with what it takes to hand out snapshots of it and merge them back.
 import ./changes { Changes, changes_between, changes_number, is_rewritten, new_value }
 import ./collisions { Collision, find_collisions }
-import ./history { History, Write, the_parent }
+import ./history { History, the_parent }
 import ./memory { BadAddress, Memory }
 import ./numbers { Start }
 import ./page { Page, bytes_of, page_size, word_size }
 import ./page_change { PageChange }
+import ./page_history { Write }
 import ./page_table { PageTable }
 import ./private_pages { Written }
 

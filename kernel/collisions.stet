@@ -1,8 +1,9 @@
 // Searches a parent's history for the changes that a child's own collide with.
 import ./changes { Changes, new_value }
-import ./history { Entry, History, PageHistory, Write }
+import ./history { History }
 import ./page { page_size }
 import ./page_change { PageChange }
+import ./page_history { Entry, PageHistory, Write }
 
 // A byte that a child changed to `value`, and that the author `rival` changed to another.
 internal data Collision { rival: Size, address: Size, value: u8, rival_value: u8 }
@@ -74,7 +75,9 @@ fn add_collisions(
   claim is_by_rival(lowest)
     and only_adds_real_ones(past, child, page_index, change, old lowest, lowest)
   claim every write: Write {
-    if past.missed(child, write) and differs(page_index, change, write) { is_named(lowest, write) }
+    if past.has_since(child, write) and differs(page_index, change, write) {
+      is_named(lowest, write)
+    }
   }
 
   if past.whole is some(whole) and not whole.clashes_with(change) { return }
@@ -92,8 +95,8 @@ fn add_collisions(
     }
 
     entry = past.entries[end - 1]
-    if entry.run is some(run) and not run.summary.clashes_with(change) {
-      end -= run.length
+    if entry.span is some(span) and not span.summary.clashes_with(change) {
+      end -= span.length
       continue
     }
 
@@ -150,7 +153,7 @@ spec fn only_adds_real_ones(
   })
     and every rival, found in lowest {
       earlier.get(rival) == found
-        or (past.missed(child, found.rival_write()) and is_own(page_index, change, found))
+        or (past.has_since(child, found.rival_write()) and is_own(page_index, change, found))
     }
 }
 

@@ -92,7 +92,7 @@ fn random_family(seed: Int) -> List<Op> {
 }
 
 // One parent with many children at once, which mostly agree on one page. So its history is long,
-// and a rival has to be found among the runs that sum it up.
+// and a rival has to be found among the spans that sum it up.
 fn random_crowd(seed: Int) -> List<Op> {
   var rng = random.new(seed), plan = Plan { ops: [:survive] }
   for child in 1..=150 {
