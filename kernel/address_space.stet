@@ -150,7 +150,7 @@ internal spec fn AddressSpace.has_merged(self, earlier: Memory, changes: Changes
 
 internal fn AddressSpace.new(take memory: Memory) -> AddressSpace {
   claim result.memory.has_same_bytes(memory)
-  claim result.history.last_child == 0 and result.history.uncollected.is_empty()
+  claim result.history.children.last == 0 and result.history.children.uncollected.is_empty()
   claim every address: Size { result.original_byte(address) == memory.byte_at(address) }
   claim every page_index: Size { not result.has_touched(page_index) }
 
@@ -192,7 +192,7 @@ internal inline fn AddressSpace.store_floats(edit self, address: Int, floats: [F
 
 // Returns a new child's number and its snapshot.
 internal fn AddressSpace.fork(edit self) -> (Size, AddressSpace) {
-  claim result.0 == @history.last_child == old @history.last_child + 1
+  claim result.0 == @history.children.last == old @history.children.last + 1
   claim @memory.has_same_bytes(old @memory) and result.1.memory.has_same_bytes(old @memory)
   claim every address: Size {
     result.1.original_byte(address) == (old @memory).byte_at(address)
@@ -202,11 +202,12 @@ internal fn AddressSpace.fork(edit self) -> (Size, AddressSpace) {
 
   // The new child has missed nothing, and the others have missed the parent's latest writes.
   claim every child: Size {
-    @history.uncollected.has(child) == (child == result.0 or (old @history).uncollected.has(child))
+    @history.children.uncollected.has(child)
+      == (child == result.0 or (old @history).children.uncollected.has(child))
   }
 
   claim every write: Write { not @missed(result.0, write) }
-  claim every child in old @history.uncollected {
+  claim every child in old @history.children.uncollected {
     every write: Write {
       @history.missed(child, write) == (old self).missed(child, write)
     }
@@ -281,7 +282,7 @@ internal fn AddressSpace.into_changes(take self) -> Changes {
 
 // Brings in all of a child's changes, or none of them if any collides. Returns the collisions.
 internal fn AddressSpace.collect(edit self, child: Size, take changes: Changes) -> List<Collision> {
-  require @history.is_uncollected(child)
+  require @history.children.is_uncollected(child)
 
   claim if result.is_empty() {
     @has_merged(old @memory, changes) and @has_merged_numbers(old self, changes)
@@ -304,11 +305,12 @@ internal fn AddressSpace.collect(edit self, child: Size, take changes: Changes) 
   }
 
   // The other children have now missed this one's writes, whether or not they were merged.
-  claim @history.last_child == old @history.last_child and every other: Size {
-    @history.uncollected.has(other) == (other != child and (old @history).uncollected.has(other))
+  claim @history.children.last == old @history.children.last and every other: Size {
+    @history.children.uncollected.has(other)
+      == (other != child and (old @history).children.uncollected.has(other))
   }
 
-  claim every other in @history.uncollected {
+  claim every other in @history.children.uncollected {
     every write: Write {
       @missed(other, write) == @history.missed(other, write)
         and @history.missed(other, write)
@@ -339,11 +341,12 @@ internal fn AddressSpace.collect(edit self, child: Size, take changes: Changes) 
 // Forgets a child that failed, and so has no changes to offer.
 internal fn AddressSpace.discard(edit self, child: Size) {
   claim @memory.has_same_bytes(old @memory) and @has_same_numbers(old self)
-  claim @history.last_child == old @history.last_child and every other: Size {
-    @history.uncollected.has(other) == (other != child and (old @history).uncollected.has(other))
+  claim @history.children.last == old @history.children.last and every other: Size {
+    @history.children.uncollected.has(other)
+      == (other != child and (old @history).children.uncollected.has(other))
   }
 
-  claim every other in @history.uncollected {
+  claim every other in @history.children.uncollected {
     every write: Write {
       @history.missed(other, write) == (old self).missed(other, write)
     }
@@ -404,9 +407,9 @@ fn AddressSpace.merge(edit self, changes: Changes) {
 fn AddressSpace.record_own_writes(edit self) {
   claim @memory.has_same_bytes(old @memory) and @memory.private.count == 0
   claim @has_same_numbers(old self)
-  claim @history.last_child == old @history.last_child
-  claim identical(@history.uncollected, old @history.uncollected)
-  claim every child in @history.uncollected {
+  claim @history.children.last == old @history.children.last
+  claim identical(@history.children.uncollected, old @history.children.uncollected)
+  claim every child in @history.children.uncollected {
     every write: Write {
       @history.missed(child, write) == (old self).missed(child, write)
     }

@@ -22,7 +22,7 @@ test "a crowd that agrees is passed over quickly, whether or not it saw the one 
   var history = History.new()
   for _ in 0..(if saw_it { 1 } else { count }) { _ = history.add_child() }
   history.record(the_parent, 0, change_to(2))
-  while history.last_child < count { _ = history.add_child() }
+  while history.children.last < count { _ = history.add_child() }
   for child in 2..=count {
     expect find_collisions(history, child, changes).size == if saw_it { 0 } else { 1 }
     history.remove_child(child)
