@@ -110,7 +110,7 @@ fn Scheduler.admit(edit self, parent_key: Int?, take runner: Runner<P>) {
 }
 
 // Takes the schedule's next turns from the processes that are ready.
-internal fn Scheduler.next_round(edit self) -> List<Turn> {
+internal inline fn Scheduler.next_round(edit self) -> List<Turn> {
   turns = @ready.next_round()
   @turns += turns.size
   turns
@@ -155,9 +155,7 @@ fn Core.run(edit self, watcher: any Watcher) {
   }
 
   var entry = @entry.take() else panic("a process that's ready has an entry")
-  steps_before = entry.runner.own_steps
-  entry.runner.run(@turn.length, edit @started)
-  @steps_taken = entry.runner.own_steps - steps_before
+  @steps_taken = entry.take_turn(@turn.length, edit @started)
   if entry.runner.task.state is :ended(some(_)) {
     @unread = watcher.save_unread(@turn.key, edit entry.runner.value)
   }
@@ -167,6 +165,14 @@ fn Core.run(edit self, watcher: any Watcher) {
   } else {
     @entry = entry
   }
+}
+
+// Returns the steps that the process took. This is apart from `Core.run`, which is built once for
+// each Watcher, so that the loop over steps has one caller and is inlined.
+fn Entry.take_turn(edit self, length: Size, edit started: List<Task<P>>) -> Size {
+  steps_before = @runner.own_steps
+  @runner.run(length, edit started)
+  @runner.own_steps - steps_before
 }
 
 fn Scheduler.deliver(edit self, take letter: Letter, edit watcher: any Watcher) {
@@ -194,7 +200,7 @@ internal fn Scheduler.into_first(take self) -> Task<P> {
 // The rest are for a caller that runs the rounds itself.
 
 // Returns none for a child that has ended.
-internal fn Scheduler.runner(self, key: Int) -> read Runner<P>? {
+internal inline fn Scheduler.runner(self, key: Int) -> read Runner<P>? {
   entry = try @entries.get(key)
   entry.runner.value
 }
